@@ -1,0 +1,86 @@
+// The engineers' description of each process: its legal steps from one checkpoint to the next, and
+// the shortest and longest time for each.
+import json { Json }
+import time { Milliseconds }
+
+// A checkpoint's message is two names with a space between them.
+pub type Name = Text where is_name(it), "must be one word of visible ASCII characters"
+
+type NonNegativeTime = Milliseconds where it >= 0s, "can't be negative"
+type PositiveTime = Milliseconds where it > 0s, "must be above 0"
+
+// Both limits are inclusive.
+pub data Step { from: Name, to: Name, shortest: NonNegativeTime, longest: PositiveTime }
+  where shortest <= longest, "min_ms is above max_ms"
+
+// A cycle runs from `start` back to `start`.
+pub data Process { name: Name, start: Name, steps: List<Step> }
+
+pub data Plan {
+  pulse_interval: PositiveTime,
+  hold_time: PositiveTime,  // from a violation to the stop
+  processes: List<Process>,
+} where not processes.is_empty(), "there are no processes to watch"
+
+Step is Json {
+  shortest as "min_ms"
+  longest as "max_ms"
+}
+
+Process is Json
+
+Plan is Json {
+  pulse_interval as "pulse_ms"
+  hold_time as "hold_ms"
+}
+
+pub data InvalidPlan { reason: Text }
+
+pub fn is_name(text: Str) -> Bool {
+  not text.is_empty() and text.bytes.all(byte => byte is '!'..='~')
+}
+
+// Unknown fields are refused, so that a misspelled limit can't go unnoticed.
+pub fn parse(source: [u8]) -> Plan {
+  plan = json.decode_strict<Plan>(source) catch e { fail InvalidPlan { reason: "{e}" } }
+  var names = Set<Text>()
+  for process in plan.processes {
+    if not names.add(process.name) {
+      fail InvalidPlan { reason: "{process.name} is listed twice" }
+    }
+
+    if process.mistake() is some(mistake) {
+      fail InvalidPlan { reason: "{process.name}: {mistake}" }
+    }
+  }
+
+  plan
+}
+
+// Finds what makes the paths ambiguous, or impossible for a healthy process to keep to.
+fn Process.mistake(self) -> Text? {
+  var successors = Map<Text, Set<Text>>()
+  for step in @steps {
+    if not successors.get_or_insert(step.from, Set()).add(step.to) {
+      return "the step from {step.from} to {step.to} is listed twice"
+    }
+  }
+
+  for step in @steps {
+    if not successors.has(step.to) { return "no step leaves {step.to}" }
+  }
+
+  if not is_on_a_cycle(@start, successors) { return "no path leads from {@start} back to {@start}" }
+  none
+}
+
+fn is_on_a_cycle(start: Str, successors: Map<Text, Set<Text>>) -> Bool {
+  var reached = Set<Text>(), pending: List<Text> = [start]
+  while pending.pop() is some(checkpoint) {
+    for next in successors.get(checkpoint) else continue {
+      if reached.add(next) { pending.push(next) }
+    }
+  }
+
+  reached.has(start)
+}

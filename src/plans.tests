@@ -1,0 +1,59 @@
+fn step(from: Str, to: Str, min_ms: Str = "1", max_ms: Str = "5") -> Text {
+  "\{\"from\":\"{from}\",\"to\":\"{to}\",\"min_ms\":{min_ms},\"max_ms\":{max_ms}\}"
+}
+
+fn arm(steps: [Text]) -> Text {
+  "\{\"name\":\"arm\",\"start\":\"a\",\"steps\":[{steps.join(",")}]\}"
+}
+
+fn plan_of(processes: [Text]) -> Text {
+  "\{\"pulse_ms\":20,\"hold_ms\":500,\"processes\":[{processes.join(",")}]\}"
+}
+
+fn refusal(source: Str) -> Text {
+  _ = parse(source) catch e { return e.reason }
+  "accepted"
+}
+
+fn refusal_of_steps(steps: [Text]) -> Text { refusal(plan_of([arm(steps)])) }
+
+test "times are read as milliseconds, with fractions" {
+  plan = parse(plan_of([arm([step("a", "a", "0.25", "1.5")])]))
+  expect plan.pulse_interval == 20ms and plan.hold_time == 500ms
+  expect plan.processes[0].steps == [Step { from: "a", to: "a", shortest: 250us, longest: 1500us }]
+}
+
+test "a path may branch, loop, and lead into the cycle from outside it" {
+  steps = [step("boot", "a"), step("a", "b"), step("b", "b"), step("b", "a"), step("a", "a")]
+  expect refusal_of_steps(steps) == "accepted"
+}
+
+test "paths that are ambiguous or can't be kept to are refused" {
+  expect refusal_of_steps([step("a", "a"), step("a", "a", "2", "9")])
+    == "arm: the step from a to a is listed twice"
+  expect refusal_of_steps([step("a", "a"), step("a", "typo")]) == "arm: no step leaves typo"
+  expect refusal_of_steps([step("a", "b"), step("b", "b")]) == "arm: no path leads from a back to a"
+  expect refusal_of_steps([]) == "arm: no path leads from a back to a"
+}
+
+test "impossible times and names are refused" {
+  expect refusal_of_steps([step("a", "a", "6", "5")]).ends_with("min_ms is above max_ms")
+  expect refusal_of_steps([step("a", "a", "-1", "5")]).ends_with("can't be negative")
+  expect refusal_of_steps([step("a", "a", "0", "0")]).ends_with("must be above 0")
+  expect refusal_of_steps([step("a", "a", "0", "1e300")]).contains("max_ms")
+  expect refusal_of_steps([step("a", each("", "b c", "é"))]).contains("must be one word")
+}
+
+test "a plan needs processes with names of their own, and no unknown fields" {
+  process = arm([step("a", "a")])
+  expect refusal(plan_of([])).ends_with("there are no processes to watch")
+  expect refusal(plan_of([process, process])) == "arm is listed twice"
+  expect refusal(plan_of([process]).replace("hold_ms", "hold")).contains("hold")
+}
+
+test "a damaged plan is read or refused, without a panic" (position: u16, new_byte: u8?) {
+  var source = plan_of([arm([step("a", "b"), step("b", "a")])]).into_bytes()
+  index = Int(position) % source.size
+  if new_byte is some(byte) { source[index] = byte } else { source.truncate(index) }
+  _ = parse(source) catch InvalidPlan(_) { return }
+}
