@@ -1,0 +1,18 @@
+// A small bench for the tests of the rules.
+import ./plans { Process, Step }
+
+// After `plan`, the arm may move within 10 ms or give up within 4 ms.
+pub fn arm() -> Process {
+  Process {
+    name: "arm",
+    start: "sense",
+    steps: [
+      Step { from: "sense", to: "plan", shortest: 2ms, longest: 5ms },
+      Step { from: "plan", to: "move", shortest: 1ms, longest: 10ms },
+      Step { from: "plan", to: "sense", shortest: 0ms, longest: 4ms },
+      Step { from: "move", to: "sense", shortest: 1ms, longest: 5ms },
+    ],
+  }
+}
+
+pub fn at(time: Duration) -> MonotonicTime { MonotonicTime.distant_past() + time }
