@@ -8,11 +8,14 @@ pub type Cause =
   | out_of_order(WrongTurn)
   | overdue(Silence)
   | unknown_checkpoint(UnknownCheckpoint)
+  | unknown_process(UnknownCheckpoint)
+  | unreadable_message(UnreadableMessage)
 
 pub data MistimedStep { process: Text, step: Step, took: Milliseconds }
 pub data WrongTurn { process: Text, from: Text, to: Text, expected: List<Text> }
 pub data Silence { process: Text, from: Text, longest: Milliseconds, expected: List<Text> }
 pub data UnknownCheckpoint { process: Text, checkpoint: Text }
+pub data UnreadableMessage { excerpt: Text }
 
 pub fn Cause.describe(self) -> Text {
   match self {
@@ -23,6 +26,8 @@ pub fn Cause.describe(self) -> Text {
     :overdue(fault) =>
       "{fault.process} didn't reach {either(fault.expected)} within {fault.longest} of {fault.from}"
     :unknown_checkpoint(fault) => "{fault.process} has no checkpoint called {fault.checkpoint}"
+    :unknown_process(fault) => "{fault.process} isn't in the plan, and sent {fault.checkpoint}"
+    :unreadable_message(fault) => "a message wasn't a process and a checkpoint: \"{fault.excerpt}\""
   }
 }
 

@@ -1,5 +1,5 @@
 // A small bench for the tests of the rules.
-import ./plans { Process, Step }
+import ./plans { Plan, Process, Step }
 
 // After `plan`, the arm may move within 10 ms or give up within 4 ms.
 pub fn arm() -> Process {
@@ -13,6 +13,19 @@ pub fn arm() -> Process {
       Step { from: "move", to: "sense", shortest: 1ms, longest: 5ms },
     ],
   }
+}
+
+// The pump has a single checkpoint.
+pub fn pump() -> Process {
+  Process {
+    name: "pump",
+    start: "tick",
+    steps: [Step { from: "tick", to: "tick", shortest: 1ms, longest: 20ms }],
+  }
+}
+
+pub fn plan() -> Plan {
+  Plan { pulse_interval: 2ms, hold_time: 6ms, processes: [arm(), pump()] }
 }
 
 pub fn at(time: Duration) -> MonotonicTime { MonotonicTime.distant_past() + time }

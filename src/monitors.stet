@@ -1,0 +1,165 @@
+// Judges all the processes together, and decides what the robot is told. It has no clock of its
+// own, so each call is given the time.
+import ./causes { Cause, UnknownCheckpoint, UnreadableMessage }
+import ./messages { Message }
+import ./plans { Plan }
+import ./trackers { Tracker, Visit, may_follow }
+
+// What the robot is told. Only `permit` lets it move. `standby` lasts from a reset until every
+// process has completed a clean cycle.
+pub type Signal = standby | permit | hold | stop
+
+pub data Violation { cause: Cause, at: MonotonicTime }
+
+// Checkpoints are only judged while the latch is armed, and only a reset arms it.
+pub type Latch = never_reset | armed | tripped(Violation)
+
+pub table Refusal | reason: Str {
+  already_armed   | "there's no violation to reset"
+  still_holding   | "the robot hasn't been stopped yet"
+}
+
+pub type Monitor {
+  pub readonly hold_time: Duration,
+  pub readonly trackers: List<Tracker>,
+  pub readonly latch: Latch = :never_reset,
+}
+  // Nothing but a reset ends a violation or replaces its cause.
+  claim every method except [reset] {
+    if old @latch is not :armed { @latch == old @latch }
+  }
+
+  // No deadline moves at a violation, or after it until the reset.
+  claim every method {
+    if @latch is not :armed { @trackers == old @trackers }
+  }
+
+  claim every method {
+    @hold_time == old @hold_time
+      and @trackers.size == old @trackers.size
+      and every i in 0..@trackers.size { @trackers[i].process == (old @trackers)[i].process }
+  }
+
+// The process has been at its start twice since the reset. A Tracker's own claim says that every
+// step in between was legal.
+spec fn has_clean_cycle(tracker: Tracker) -> Bool {
+  tracker.path.count(visit => visit.checkpoint == tracker.process.start) >= 2
+}
+
+pub fn Monitor.new(plan: Plan) -> Monitor {
+  claim result.latch is :never_reset and result.hold_time == plan.hold_time
+  claim result.trackers.map(tracker => tracker.process) == plan.processes
+
+  Monitor { hold_time: plan.hold_time, trackers: plan.processes.map(Tracker.new) }
+}
+
+pub fn Monitor.signal(self, now: MonotonicTime) -> Signal {
+  claim (result is :permit)
+    == (@latch is :armed
+      and every tracker in @trackers { has_clean_cycle(tracker) and not tracker.is_overdue(now) })
+  claim if @latch is :tripped(violation) {
+    if now - violation.at < @hold_time { result is :hold } else { result is :stop }
+  }
+
+  match @latch {
+    :never_reset => :stop
+    :tripped(violation) => if now - violation.at < @hold_time { :hold } else { :stop }
+    :armed => {
+      is_ready =
+        @trackers.all(tracker => tracker.progress is :cycled and not tracker.is_overdue(now))
+      if is_ready { :permit } else { :standby }
+    }
+  }
+}
+
+// Trips the latch if a process has missed its deadline, and blames the one that missed it first.
+pub fn Monitor.check_deadlines(edit self, now: MonotonicTime) {
+  claim @trackers == old @trackers
+  claim if old @latch is :armed {
+    if @trackers.any(tracker => tracker.is_overdue(now)) {
+      @latch is :tripped(violation) and violation.at == now
+    } else {
+      @latch is :armed
+    }
+  }
+
+  if @latch is not :armed or not @trackers.any(tracker => tracker.is_overdue(now)) { return }
+  first = @trackers.min_by(tracker => tracker.deadline() else MonotonicTime.distant_future())
+    else panic("an overdue tracker was just found")
+  @latch = :tripped(Violation { cause: first.overdue_cause(), at: now })
+}
+
+pub fn Monitor.hear(edit self, message: Message, now: MonotonicTime) {
+  // A message is a violation just when it's off its process's path, or comes after any deadline.
+  claim if old @latch is :armed {
+    if is_legal(old @trackers, message, now) {
+      @latch is :armed
+    } else {
+      @latch is :tripped(violation) and violation.at == now
+    }
+  }
+
+  // A legal checkpoint is added to the path of its own process, and to no other.
+  claim if @latch is :armed and message is :checkpoint(process, checkpoint) {
+    every i in 0..@trackers.size {
+      if (old @trackers).find_where(tracker => tracker.process.name == process) == i {
+        @trackers[i].path == (old @trackers)[i].path + [Visit { checkpoint, at: now }]
+      } else {
+        @trackers[i] == (old @trackers)[i]
+      }
+    }
+  }
+
+  // A deadline that has already passed is the earlier cause.
+  @check_deadlines(now)
+  if @latch is :armed and follow(edit @trackers, message, now) is some(cause) {
+    @latch = :tripped(Violation { cause, at: now })
+  }
+}
+
+spec fn is_legal(all: [Tracker], message: Message, now: MonotonicTime) -> Bool {
+  not all.any(tracker => tracker.is_overdue(now))
+    and message is :checkpoint(process, checkpoint)
+    and all.find_where(tracker => tracker.process.name == process) is some(i)
+    and may_follow(all[i].process, all[i].last, Visit { checkpoint, at: now })
+}
+
+// Passes a message to the tracker of its process, and returns any rule that it breaks.
+fn follow(edit all: List<Tracker>, message: Message, now: MonotonicTime) -> Cause? {
+  match message {
+    :unreadable(excerpt) => :unreadable_message(UnreadableMessage { excerpt })
+    :checkpoint(process, checkpoint) => {
+      index = all.find_where(tracker => tracker.process.name == process)
+        else return :unknown_process(UnknownCheckpoint { process, checkpoint })
+      all[index].advance(Visit { checkpoint, at: now })
+    }
+  }
+}
+
+// The operator's reset. It forgets every path, so that only later cycles count.
+pub fn Monitor.reset(edit self, now: MonotonicTime) {
+  claim succeeds == ((old self).signal(now) is :stop)
+  claim if fails { self == old self }
+  claim if succeeds {
+    @latch is :armed and every tracker in @trackers { tracker.path.is_empty() }
+  }
+
+  match @signal(now) {
+    :standby | :permit => fail Refusal.already_armed
+    :hold => fail Refusal.still_holding
+    :stop => {}
+  }
+
+  @trackers = @trackers.map(tracker => Tracker.new(tracker.process))
+  @latch = :armed
+}
+
+// Returns when the signal will change if nothing more is heard, or none if it won't.
+pub fn Monitor.next_change(self, now: MonotonicTime) -> MonotonicTime? {
+  match @latch {
+    :never_reset => none
+    :tripped(violation) => if @signal(now) is :hold { violation.at + @hold_time } else { none }
+    // A checkpoint at the deadline itself is still in time.
+    :armed => (try @trackers.filter_map(tracker => tracker.deadline()).min()) + 1us
+  }
+}
