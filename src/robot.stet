@@ -1,0 +1,47 @@
+// The line to the simulated robot. It gets a datagram at every pulse, such as "permit 812", and
+// should move only while those say `permit`. The numbers count up, so it can drop a stale one.
+import net
+import tasks
+import ./monitors { Monitor, Signal }
+
+pub type Line {
+  socket: net.Socket,
+  interval: Duration,
+  count: Int = 0,
+  last_sent: Signal? = none,
+  pub readonly next_pulse: MonotonicTime = MonotonicTime.distant_past(),
+}
+
+pub fn Line.new(take socket: net.Socket, interval: Duration) -> Line { Line { socket, interval } }
+
+// Sends the monitor's signal if it has changed or a pulse is due. `is_caught_up` says that every
+// checkpoint that has arrived has been judged. Until then, one of them might be a violation.
+pub fn Line.pulse(edit self, monitor: Monitor, now: MonotonicTime, is_caught_up: Bool) {
+  claim before Line.send(_, sent) {
+    sent == monitor.signal(now) and (sent is not :permit or is_caught_up)
+  }
+
+  signal = monitor.signal(now)
+  if signal is :permit and not is_caught_up { return }
+  if signal == @last_sent and now < @next_pulse { return }
+
+  // Pulses keep their rhythm, but those that were missed aren't made up for in a burst.
+  on_the_beat = @next_pulse + @interval
+  @next_pulse = if @next_pulse <= now < on_the_beat { on_the_beat } else { now + @interval }
+  @send(signal)
+}
+
+// Tells the robot to stop, since nothing will be watching it from now on.
+pub fn Line.finish(edit self) {
+  claim before Line.send(_, sent) { sent is :stop }
+
+  as_cleanup(() => @send(:stop))
+}
+
+// The result is ignored because the robot may not be listening yet. A permit that's lost is safe,
+// and the other signals are repeated at the next pulse.
+fn Line.send(edit self, signal: Signal) {
+  @count += 1
+  @last_sent = signal
+  _ = tasks.limit_waits(@interval, () => Udp.write(@socket, "{signal.name} {@count}\n"))
+}
