@@ -5,6 +5,7 @@ import net
 import settings
 import sockets
 import system
+import ./control
 import ./plans { Plan }
 import ./watching
 
@@ -18,14 +19,22 @@ data Options { command: Command }
 type Command =
   | check(plan: cli.File)     // look for mistakes in a plan
   | run(plan: cli.File, Run)  // watch the processes, and pulse the permit
+  | status(Operator)          // print what the robot is being told, and why
+  | reset(Operator)           // let the processes earn the permit again
 
 data Run {
   listen: net.Address,   // where the processes send their checkpoints, by UDP
   robot: settings.Peer,  // where to send the permit pulses, by UDP
+  folder: cli.File,      // where to keep the operator's socket
+}
+
+data Operator {
+  folder: cli.File,  // the folder of the running watchdog
 }
 
 Options is cli.Cli { command as "COMMAND" }
-Run is cli.Cli
+Run is cli.Cli { folder as "--folder FOLDER" }
+Operator is cli.Cli { folder as "--folder FOLDER" }
 
 // The command couldn't begin its work.
 data CannotStart { reason: Text }
@@ -43,19 +52,51 @@ fn check(file: cli.File) -> u8 {
   0
 }
 
-fn run(file: cli.File, options: Run) -> u8 {
-  plan = read_plan(file)
-  checkpoints = net.listen_udp(options.listen.host, options.listen.port) catch e {
-    fail CannotStart { reason: "{e}" }
-  }
+// The lock keeps a second watchdog from taking over the operator's socket.
+fn claim_folder(folder: Path) -> io.Lock {
+  {
+    io.make_private_folders(folder)
+    io.lock("{folder}/", 0s)
+  } catch e {
+    reason = if e.reason is :busy {
+      "another watchdog is using {folder.display()}"
+    } else {
+      "{e.unquoted()}"
+    }
 
-  :ok(to_robot) = take Udp.connect(options.robot.host, options.robot.port)
+    fail CannotStart { reason }
+  }
+}
+
+fn open_endpoints(options: Run) -> watching.Endpoints {
+  :ok(robot) = take Udp.connect(options.robot.host, options.robot.port)
     else fail CannotStart { reason: "can't reach the robot at {options.robot.host}" }
 
-  watching.run(plan, checkpoints, to_robot) catch watching.SocketFailed(_) {
+  {
+    checkpoints = net.listen_udp(options.listen.host, options.listen.port)
+    watching.Endpoints { checkpoints, robot, operators: control.listen(options.folder.path()) }
+  } catch e {
+    fail CannotStart { reason: "{e}" }
+  }
+}
+
+fn run(file: cli.File, options: Run) -> u8 {
+  plan = read_plan(file)
+  _lock = claim_folder(options.folder.path())
+  watching.run(plan, open_endpoints(options)) catch watching.SocketFailed(_) {
     return report(1, "the socket for checkpoints failed")
   }
 
+  0
+}
+
+fn operate(options: Operator, command: control.Command) -> u8 {
+  answer = control.ask(options.folder.path(), command) catch e {
+    return report(2, "no answer from a watchdog in {options.folder}: {e}")
+  }
+
+  if answer.is_refusal { return report(1, "refused: {answer.text}") }
+  Console.print(answer.text)
   0
 }
 
@@ -70,6 +111,8 @@ fn main() -> u8 {
       :check(plan) => check(plan)
       :run(plan, run_options) =>
         sockets.until_signal([:int, :term, :hup], grace, () => run(plan, run_options)).0
+      :status(operator) => operate(operator, :status)
+      :reset(operator) => operate(operator, :reset)
     }
   } catch CannotStart(e) {
     report(2, e.reason)

@@ -8,7 +8,7 @@ with scenarios
 
 const demo_plan: [u8] = embed "../demo/plan.json"
 
-const run_arguments = "run plan.json --listen 127.0.0.1:7400 --robot 127.0.0.1:7401"
+const run_arguments = "run plan.json --listen 127.0.0.1:7400 --robot 127.0.0.1:7401 --folder bench"
 
 // The test's ends of the watchdog's sockets.
 type Bench { to_watchdog: net.Socket, robot: net.Socket }
@@ -40,6 +40,47 @@ fn Bench.pulses(self) -> List<Text> {
 fn start_watchdog() -> HostProcess {
   watchdog = start_command(run_arguments)
   wait(10ms)
+  watchdog
+}
+
+// Like `pulses`, but gives just the signals, each once for as long as it lasted.
+fn Bench.signals(self) -> Text {
+  var signals = @pulses().map(pulse => copy pulse.cut(' ').0)
+  signals.dedup()
+  signals.join(" ")
+}
+
+// Plays a process, which sends these checkpoints in turn with a pause after each.
+fn Bench.play(self, process: Str, checkpoints: [Str], pause: Duration, cycles: Int) {
+  for _ in 0..cycles {
+    for checkpoint in checkpoints {
+      @send("{process} {checkpoint}")
+      wait(pause)
+    }
+  }
+}
+
+// Plays both processes at once for 300 ms. Afterward, the arm is due at `sense` within 250 ms.
+fn Bench.behave(self) {
+  _ = tasks.all(
+    () => @play("arm", ["sense", "plan", "move"], 50ms, 2),
+    () => @play("vision", ["grab", "track"], 75ms, 2),
+  )
+}
+
+fn status() -> Text { run_command("status --folder bench").stdout }
+fn reset() -> CommandResult { run_command("reset --folder bench") }
+
+fn refused(reason: Str) -> CommandResult {
+  CommandResult { exit_code: 1, stderr: "watchdog: refused: {reason}\n" }
+}
+
+fn start_permitted(bench: Bench) -> HostProcess {
+  watchdog = start_watchdog()
+  expect reset()
+    == CommandResult { stdout: "standby: waiting for a clean cycle from arm, vision\n" }
+  bench.behave()
+  expect bench.signals() == "stop standby permit"
   watchdog
 }
 
@@ -75,5 +116,80 @@ test "a port that's taken is reported" {
     _taken = Udp.listen("127.0.0.1", 7400)
     stderr = "watchdog: can't listen on port 7400: the address is already in use\n"
     expect run_command(run_arguments) == CommandResult { exit_code: 2, stderr }
+  })
+}
+
+test "a violation holds and stops the robot, until a reset and a clean cycle from every process" {
+  on_bench(() => {
+    bench = Bench.new()
+    _ = start_permitted(bench)
+    expect status() == "permit: every process is keeping to its plan\n"
+    expect reset() == refused("there's no violation to reset")
+
+    bench.send("arm move")
+    bench.behave()
+    expect status().starts_with("hold: arm went from move to move, and not to sense")
+    expect reset() == refused("the robot hasn't been stopped yet")
+    for _ in 0..5 { bench.behave() }
+    expect status().starts_with("stop: arm went from move to move, and not to sense")
+    expect bench.signals() == "hold stop"
+
+    expect reset().exit_code == 0
+    bench.play("arm", ["sense", "plan", "move"], 50ms, 2)
+    expect status() == "standby: waiting for a clean cycle from vision\n"
+    expect bench.signals() == "standby"
+    bench.behave()
+    expect bench.signals() == "standby permit"
+  })
+}
+
+test "silence holds the robot at the deadline, and stops it after the hold time, between pulses" {
+  on_bench(() => {
+    write_file("plan.json", demo_plan.replace(`"pulse_ms": 20`, `"pulse_ms": 60000`))
+    bench = Bench.new()
+    _ = start_permitted(bench)
+    for (time, signals) in [(249ms, ""), (3ms, "hold"), (497ms, ""), (3ms, "stop")] {
+      wait(time)
+      expect bench.signals() == signals
+    }
+
+    expect status().starts_with("stop: arm didn't reach sense within 300ms of move")
+  })
+}
+
+test "a restart is no way around the reset" {
+  on_bench(() => {
+    bench = Bench.new()
+    watchdog = start_permitted(bench)
+    bench.send("arm move")
+    watchdog.signal(each(:kill, :term))
+    expect watchdog.wait_for_exit(1s) is not none
+    _ = bench.pulses()
+
+    _ = start_watchdog()
+    bench.behave()
+    expect bench.signals() == "stop" and status() == "stop: waiting for the first reset\n"
+  })
+}
+
+test "of several resets at once, one is accepted, and a silent or garbled caller delays nobody" {
+  on_bench(() => {
+    _ = start_watchdog()
+    _silent = net.connect_at("bench/control")
+    garbled = net.connect_at("bench/control")
+    garbled.add("rest\n")
+    simulate(only: [], () => {
+      expect tasks.map_index(3, _ => reset().exit_code).sorted() == [0, 1, 1]
+    })
+  })
+}
+
+test "a folder has one watchdog, and an operator is told if it has none" {
+  on_bench(() => {
+    result = reset()
+    expect result.exit_code == 2 and result.stderr.contains("no answer from a watchdog in bench")
+    _ = start_watchdog()
+    expect run_command(run_arguments)
+      == CommandResult { exit_code: 2, stderr: "watchdog: another watchdog is using bench\n" }
   })
 }

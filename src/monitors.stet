@@ -163,3 +163,19 @@ pub fn Monitor.next_change(self, now: MonotonicTime) -> MonotonicTime? {
     :armed => (try @trackers.filter_map(tracker => tracker.deadline()).min()) + 1us
   }
 }
+
+// Returns the signal and the reason for it, for an operator.
+pub fn Monitor.status(self, now: MonotonicTime) -> Text {
+  unready = @trackers.filter_map(tracker => {
+    if tracker.progress is :cycled { none } else { tracker.process.name }
+  })
+
+  reason: Text = match @latch {
+    :never_reset => "waiting for the first reset"
+    :tripped(violation) => violation.cause.describe()
+    :armed if unready.is_empty() => "every process is keeping to its plan"
+    :armed => "waiting for a clean cycle from {unready.join(", ")}"
+  }
+
+  "{@signal(now).name}: {reason}"
+}

@@ -2,6 +2,8 @@
 // nothing can come between a violation and the end of the permit.
 import net
 import tasks
+import server/mailbox
+import ./control { Answer, Command }
 import ./messages
 import ./monitors { Monitor }
 import ./plans { Plan }
@@ -14,18 +16,37 @@ const max_batch = 256
 
 pub data SocketFailed {}
 
+// Other tasks reach the monitor only by asking this one.
+shared port Inbox = mailbox.Mailbox<Command, Answer>
+const has_mail = tasks.Notify.new()
+
+pub data Endpoints { checkpoints: net.Socket, robot: net.Socket, operators: net.Conn }
+
 type Watch { checkpoints: net.Socket, line: robot.Line, monitor: Monitor, datagram: List<u8> = [] }
 
-// Runs until it's canceled. However it ends, the last thing that the robot is told is to stop.
-pub fn run(plan: Plan, take checkpoints: net.Socket, take to_robot: net.Socket) {
+// Runs until it's canceled.
+pub fn run(plan: Plan, take endpoints: Endpoints) {
+  Endpoints { checkpoints, robot: to_robot, operators } = take endpoints
   line = robot.Line.new(to_robot, plan.pulse_interval)
   var watch = Watch { checkpoints, line, monitor: Monitor.new(plan) }
-  watch.repeat_rounds() catch e {
-    watch.line.finish()
+  with Inbox = mailbox.new() {
+    tasks.cancel_when(() => watch.run(), () => control.serve(operators, command => ask(command)))
+  }
+}
+
+fn ask(command: Command) -> Answer {
+  has_mail.wake_all()
+  mailbox.call(Inbox, command)
+}
+
+// However this ends, the last thing that the robot is told is to stop.
+fn Watch.run(edit self) {
+  @repeat_rounds() catch e {
+    @line.finish()
     fail e
   }
 
-  watch.line.finish()
+  @line.finish()
 }
 
 fn Watch.repeat_rounds(edit self) {
@@ -33,9 +54,29 @@ fn Watch.repeat_rounds(edit self) {
     is_caught_up = @hear_backlog()
     now = Clock.monotonic()
     @monitor.check_deadlines(now)
+    while Inbox.try_receive() is some((ticket, command)) {
+      Inbox.reply(ticket, @obey(command, now, is_caught_up))
+    }
+
     @line.pulse(@monitor, now, is_caught_up)
     if is_caught_up { @wait(now) }
   }
+}
+
+fn Watch.obey(edit self, command: Command, now: MonotonicTime, is_caught_up: Bool) -> Answer {
+  match command {
+    :status => {}
+    // Checkpoints from before the reset mustn't count toward a clean cycle.
+    :reset if not is_caught_up => return Answer {
+      text: "checkpoints are arriving faster than they can be read",
+      is_refusal: true,
+    }
+    :reset => @monitor.reset(now) catch refusal {
+      return Answer { text: refusal.reason, is_refusal: true }
+    }
+  }
+
+  Answer { text: @monitor.status(now) }
 }
 
 // Judges the checkpoints that have arrived. Returns false if there may be more.
@@ -51,13 +92,16 @@ fn Watch.hear_backlog(edit self) -> Bool {
   false
 }
 
-// Waits for a checkpoint, or until there's something to send.
+// Waits for a checkpoint or a command, or until there's something to send.
 fn Watch.wait(edit self, now: MonotonicTime) {
   var until = @line.next_pulse
   if @monitor.next_change(now) is some(change) { until = min(until, change) }
 
   outcome = tasks.limit_waits(until - Clock.monotonic(), () => {
-    Udp.receive(@checkpoints, edit @datagram, max_datagram_bytes)
+    tasks.cancel_on_wake(
+      has_mail,
+      () => Udp.receive(@checkpoints, edit @datagram, max_datagram_bytes),
+    )
   })
 
   match outcome {
