@@ -10,12 +10,14 @@ pub type Cause =
   | unknown_checkpoint(UnknownCheckpoint)
   | unknown_process(UnknownCheckpoint)
   | unreadable_message(UnreadableMessage)
+  | fell_behind(Backlog)
 
 pub data MistimedStep { process: Text, step: Step, took: Milliseconds }
 pub data WrongTurn { process: Text, from: Text, to: Text, expected: List<Text> }
 pub data Silence { process: Text, from: Text, longest: Milliseconds, expected: List<Text> }
 pub data UnknownCheckpoint { process: Text, checkpoint: Text }
 pub data UnreadableMessage { excerpt: Text }
+pub data Backlog { checkpoints: Int }
 
 pub fn Cause.describe(self) -> Text {
   match self {
@@ -28,6 +30,8 @@ pub fn Cause.describe(self) -> Text {
     :unknown_checkpoint(fault) => "{fault.process} has no checkpoint called {fault.checkpoint}"
     :unknown_process(fault) => "{fault.process} isn't in the plan, and sent {fault.checkpoint}"
     :unreadable_message(fault) => "a message wasn't a process and a checkpoint: \"{fault.excerpt}\""
+    :fell_behind(backlog) =>
+      "the watchdog fell {backlog.checkpoints} checkpoints behind, and may have lost some"
   }
 }
 

@@ -8,6 +8,11 @@ with scenarios
 
 const demo_plan: [u8] = embed "../demo/plan.json"
 
+const heartbeat_plan = `
+  {"pulse_ms": 20, "hold_ms": 500, "processes": [{"name": "pump", "start": "tick",
+    "steps": [{"from": "tick", "to": "tick", "min_ms": 0, "max_ms": 900}]}]}
+  `
+
 const run_arguments = "run plan.json --listen 127.0.0.1:7400 --robot 127.0.0.1:7401 --folder bench"
 
 // The test's ends of the watchdog's sockets.
@@ -154,6 +159,29 @@ test "silence holds the robot at the deadline, and stops it after the hold time,
     }
 
     expect status().starts_with("stop: arm didn't reach sense within 300ms of move")
+  })
+}
+
+// The simulated socket has room for 256 datagrams, so the longer bursts lose the illegal one.
+test "no permit is sent when an illegal checkpoint is queued or lost behind legal ones" {
+  (burst, cause) = each(
+    (150, "pump went from tick to tock"),
+    (256, "the watchdog fell 200 checkpoints behind"),
+    (1000, "the watchdog fell 200 checkpoints behind"),
+  )
+  on_bench(() => {
+    write_file("plan.json", heartbeat_plan)
+    bench = Bench.new()
+    watchdog = start_watchdog()
+    expect reset().exit_code == 0
+
+    watchdog.signal(:stop)
+    for _ in 0..burst { bench.send("pump tick") }
+    bench.send("pump tock")
+    wait(50ms)
+    watchdog.signal(:cont)
+    wait(50ms)
+    expect bench.signals() == "stop standby hold" and status().starts_with("hold: {cause}")
   })
 }
 

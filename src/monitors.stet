@@ -1,6 +1,6 @@
 // Judges all the processes together, and decides what the robot is told. It has no clock of its
 // own, so each call is given the time.
-import ./causes { Cause, UnknownCheckpoint, UnreadableMessage }
+import ./causes { Backlog, Cause, UnknownCheckpoint, UnreadableMessage }
 import ./messages { Message }
 import ./plans { Plan }
 import ./trackers { Tracker, Visit, may_follow }
@@ -133,6 +133,15 @@ fn follow(edit all: List<Tracker>, message: Message, now: MonotonicTime) -> Caus
         else return :unknown_process(UnknownCheckpoint { process, checkpoint })
       all[index].advance(Visit { checkpoint, at: now })
     }
+  }
+}
+
+// Trips the latch because checkpoints may have been lost, and any of them could have been illegal.
+pub fn Monitor.fall_behind(edit self, checkpoints: Int, now: MonotonicTime) {
+  claim @latch is not :armed
+
+  if @latch is :armed {
+    @latch = :tripped(Violation { cause: :fell_behind(Backlog { checkpoints }), at: now })
   }
 }
 

@@ -7,6 +7,7 @@ import time { Milliseconds }
 pub type Name = Text where is_name(it), "must be one word of visible ASCII characters"
 
 type NonNegativeTime = Milliseconds where it >= 0s, "can't be negative"
+pub type Count = Int where it > 0, "must be above 0"
 type PositiveTime = Milliseconds where it > 0s, "must be above 0"
 
 // Both limits are inclusive.
@@ -19,6 +20,9 @@ pub data Process { name: Name, start: Name, steps: List<Step> }
 pub data Plan {
   pulse_interval: PositiveTime,
   hold_time: PositiveTime,  // from a violation to the stop
+  // A full socket drops checkpoints without a word, so this has to be fewer than a socket holds.
+  // With Linux's usual limits, that's about 500.
+  max_backlog: Count = 200,
   processes: List<Process>,
 } where not processes.is_empty(), "there are no processes to watch"
 

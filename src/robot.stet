@@ -14,15 +14,11 @@ pub type Line {
 
 pub fn Line.new(take socket: net.Socket, interval: Duration) -> Line { Line { socket, interval } }
 
-// Sends the monitor's signal if it has changed or a pulse is due. `is_caught_up` says that every
-// checkpoint that has arrived has been judged. Until then, one of them might be a violation.
-pub fn Line.pulse(edit self, monitor: Monitor, now: MonotonicTime, is_caught_up: Bool) {
-  claim before Line.send(_, sent) {
-    sent == monitor.signal(now) and (sent is not :permit or is_caught_up)
-  }
+// Sends the monitor's signal if it has changed or a pulse is due.
+pub fn Line.pulse(edit self, monitor: Monitor, now: MonotonicTime) {
+  claim before Line.send(_, sent) { sent == monitor.signal(now) }
 
   signal = monitor.signal(now)
-  if signal is :permit and not is_caught_up { return }
   if signal == @last_sent and now < @next_pulse { return }
 
   // Pulses keep their rhythm, but those that were missed aren't made up for in a burst.

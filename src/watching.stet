@@ -11,9 +11,6 @@ import ./robot
 
 const max_datagram_bytes = 65_535
 
-// A flood of checkpoints can only delay a hold or a stop by this many.
-const max_batch = 256
-
 pub data SocketFailed {}
 
 // Other tasks reach the monitor only by asking this one.
@@ -22,13 +19,19 @@ const has_mail = tasks.Notify.new()
 
 pub data Endpoints { checkpoints: net.Socket, robot: net.Socket, operators: net.Conn }
 
-type Watch { checkpoints: net.Socket, line: robot.Line, monitor: Monitor, datagram: List<u8> = [] }
+type Watch {
+  checkpoints: net.Socket,
+  max_backlog: Int,
+  line: robot.Line,
+  monitor: Monitor,
+  datagram: List<u8> = [],
+}
 
 // Runs until it's canceled.
 pub fn run(plan: Plan, take endpoints: Endpoints) {
   Endpoints { checkpoints, robot: to_robot, operators } = take endpoints
   line = robot.Line.new(to_robot, plan.pulse_interval)
-  var watch = Watch { checkpoints, line, monitor: Monitor.new(plan) }
+  var watch = Watch { checkpoints, max_backlog: plan.max_backlog, line, monitor: Monitor.new(plan) }
   with Inbox = mailbox.new() {
     tasks.cancel_when(() => watch.run(), () => control.serve(operators, command => ask(command)))
   }
@@ -58,7 +61,7 @@ fn Watch.repeat_rounds(edit self) {
       Inbox.reply(ticket, @obey(command, now, is_caught_up))
     }
 
-    @line.pulse(@monitor, now, is_caught_up)
+    @line.pulse(@monitor, now)
     if is_caught_up { @wait(now) }
   }
 }
@@ -81,7 +84,12 @@ fn Watch.obey(edit self, command: Command, now: MonotonicTime, is_caught_up: Boo
 
 // Judges the checkpoints that have arrived. Returns false if there may be more.
 fn Watch.hear_backlog(edit self) -> Bool {
-  for _ in 0..max_batch {
+  // The permit is never left standing while a checkpoint is unread.
+  claim if succeeds {
+    @monitor.latch is not :armed or last Udp.receive_now returned :empty
+  }
+
+  for _ in 0..@max_backlog {
     match Udp.receive_now(@checkpoints, edit @datagram, max_datagram_bytes) {
       :ok(_, _) => @hear_datagram()
       :empty => return true
@@ -89,6 +97,7 @@ fn Watch.hear_backlog(edit self) -> Bool {
     }
   }
 
+  @monitor.fall_behind(@max_backlog, Clock.monotonic())
   false
 }
 
