@@ -1,4 +1,5 @@
 // The ways in which a rule can be broken. Each has the facts that an engineer needs to see why.
+import json { Json }
 import time { Milliseconds }
 import ./plans { Step }
 
@@ -18,6 +19,10 @@ pub data Silence { process: Text, from: Text, longest: Milliseconds, expected: L
 pub data UnknownCheckpoint { process: Text, checkpoint: Text }
 pub data UnreadableMessage { excerpt: Text }
 pub data Backlog { checkpoints: Int }
+
+pub Cause is Json { tag = :member("rule") }
+MistimedStep is Json { took as "took_ms" }
+Silence is Json { longest as "max_ms" }
 
 pub fn Cause.describe(self) -> Text {
   match self {

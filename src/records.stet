@@ -1,0 +1,55 @@
+// The saved record of a violation: the broken rule, and the checkpoints that led up to it.
+import io
+import json { Json }
+import time { Milliseconds }
+import ./causes { Cause }
+import ./histories { History }
+import ./monitors { Violation }
+
+pub data Record { time: Moment, summary: Text, cause: Cause, recent: List<Entry> }
+
+// `before` is the time from this checkpoint to the violation.
+pub data Entry { before: Milliseconds, process: Text, checkpoint: Text }
+
+Record is Json
+Entry is Json { before as "ms_before" }
+
+// `time` is the date of the violation.
+pub fn Record.new(violation: Violation, history: History, time: Moment) -> Record {
+  recent = history.timeline().map(heard => {
+    Entry { before: violation.at - heard.at, process: heard.process, checkpoint: heard.checkpoint }
+  })
+
+  Record { time, summary: violation.cause.describe(), cause: violation.cause, recent }
+}
+
+pub fn Record.text(self) -> Text { "{json.pretty(json.encode(self))}\n" }
+
+// Saves the record in a file that's named for its time, and returns that name. It's safe to repeat
+// after a failure, and doesn't make a second copy.
+pub fn Record.save(self, folder: Path) -> Text {
+  // No file is ever replaced or removed.
+  claim never uses files except [files.read, io.save_new, io.sync_parent]
+
+  text = @text()
+  stem = "violation-{"{@time}".replace(":", "")}"
+  var name = "{stem}.json", attempt = 1
+
+  // Another record can only have this time if the clock has been set back.
+  while not save_if_free("{folder}/{name}", text) {
+    attempt += 1
+    name = "{stem}-{attempt}.json"
+  }
+
+  name
+}
+
+// Returns false if the path holds something else.
+fn save_if_free(path: Path, text: Str) -> Bool {
+  io.save_new(path, text) catch io.Error { reason: :exists, .. } {
+    if io.read(path) != text.bytes { return false }
+    io.sync_parent(path)  // The earlier attempt may have failed just before this.
+  }
+
+  true
+}

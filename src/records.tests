@@ -1,0 +1,37 @@
+import system { FakeDisk }
+import ./causes { MistimedStep }
+import ./fixtures { at }
+
+with Fs, Disk, FileInfo, FileControl = FakeDisk.new()
+
+fn early_step(took: Duration) -> Record {
+  var history = History.new(fixtures.plan())
+  history.add(:checkpoint("arm", "sense"), at(0ms))
+  history.add(:checkpoint("arm", "plan"), at(took))
+  cause = Cause.too_early(MistimedStep { process: "arm", step: fixtures.arm().steps[0], took })
+  Record.new(Violation { cause, at: at(took) }, history, Moment.from_ms(1_800_000_000_250))
+}
+
+test "a record has the broken rule and the recent checkpoints" {
+  expected = `
+    {"time":"2027-01-15T08:00:00.250Z",
+    "summary":"arm went from sense to plan in 1.5ms, under the shortest time of 2ms",
+    "cause":{"rule":"too_early","process":"arm",
+    "step":{"from":"sense","to":"plan","min_ms":2,"max_ms":5},"took_ms":1.5},
+    "recent":[{"ms_before":1.5,"process":"arm","checkpoint":"sense"},
+    {"ms_before":0,"process":"arm","checkpoint":"plan"}]}
+    `
+  expect early_step(1500us).text() == "{json.pretty(expected.replace("\n", ""))}\n"
+}
+
+test "a record is saved once, and never over another from the same moment" {
+  io.make_folders("bench")
+  (first, second) = (early_step(1ms), early_step(0ms))
+  for _ in 0..2 {
+    expect first.save("bench") == "violation-2027-01-15T080000.250Z.json"
+    expect second.save("bench") == "violation-2027-01-15T080000.250Z-2.json"
+  }
+
+  expect io.list_names("bench").map(name => io.read_text("bench/{name}"))
+    == [second.text(), first.text()]
+}
