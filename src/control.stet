@@ -16,6 +16,8 @@ pub Answer is Json
 const max_command_bytes = 100
 const time_limit = 5s
 
+pub fn Answer.refusal(reason: Str) -> Answer { Answer { text: reason, is_refusal: true } }
+
 fn socket_path(folder: Path) -> Path { "{folder}/control" }
 
 pub fn listen(folder: Path) -> net.Conn { net.listen_at(socket_path(folder)) }

@@ -7,10 +7,19 @@ import sockets
 import system
 import ./control
 import ./plans { Plan }
-import ./watching
+import ./service
+
+// No file is ever replaced or removed, so no record is.
+claim never uses files except [
+  files.read,
+  io.make_private_folders,
+  io.lock,
+  io.save_new,
+  io.sync_parent,
+]
 
 // How long a shutdown may take.
-const grace = 5s
+const grace = service.last_save_time + 2s
 
 // Watches robot software for checkpoints that come too early, too late or out of order, and
 // withholds permission to move.
@@ -25,7 +34,7 @@ type Command =
 data Run {
   listen: net.Address,   // where the processes send their checkpoints, by UDP
   robot: settings.Peer,  // where to send the permit pulses, by UDP
-  folder: cli.File,      // where to keep the operator's socket
+  folder: cli.File,      // where to keep the records of violations, and the operator's socket
 }
 
 data Operator {
@@ -68,13 +77,13 @@ fn claim_folder(folder: Path) -> io.Lock {
   }
 }
 
-fn open_endpoints(options: Run) -> watching.Endpoints {
+fn open_endpoints(options: Run) -> service.Endpoints {
   :ok(robot) = take Udp.connect(options.robot.host, options.robot.port)
     else fail CannotStart { reason: "can't reach the robot at {options.robot.host}" }
 
   {
     checkpoints = net.listen_udp(options.listen.host, options.listen.port)
-    watching.Endpoints { checkpoints, robot, operators: control.listen(options.folder.path()) }
+    service.Endpoints { checkpoints, robot, operators: control.listen(options.folder.path()) }
   } catch e {
     fail CannotStart { reason: "{e}" }
   }
@@ -83,8 +92,14 @@ fn open_endpoints(options: Run) -> watching.Endpoints {
 fn run(file: cli.File, options: Run) -> u8 {
   plan = read_plan(file)
   _lock = claim_folder(options.folder.path())
-  watching.run(plan, open_endpoints(options)) catch watching.SocketFailed(_) {
-    return report(1, "the socket for checkpoints failed")
+  service.run(plan, open_endpoints(options), options.folder.path()) catch service.Failure(failure) {
+    return match failure {
+      :socket_failed => report(1, "a socket failed")
+      :record_lost(record, reason) => {
+        io.print_error(record.text())
+        report(1, "the record above couldn't be saved: {reason}")
+      }
+    }
   }
 
   0

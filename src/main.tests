@@ -1,8 +1,12 @@
 // These tests run the real main on a simulated machine.
+import json
 import net
 import sim
 import tasks
-import server/scenarios { CommandResult, HostProcess, run_command, start_command, wait, write_file }
+import server/scenarios {
+  CommandResult, HostProcess, power_loss, run_command, set_disk_fault, start_command, wait,
+  write_file,
+}
 
 with scenarios
 
@@ -219,5 +223,95 @@ test "a folder has one watchdog, and an operator is told if it has none" {
     _ = start_watchdog()
     expect run_command(run_arguments)
       == CommandResult { exit_code: 2, stderr: "watchdog: another watchdog is using bench\n" }
+  })
+}
+
+// Returns the text of each saved record, oldest first.
+fn saved_records() -> List<Text> {
+  names = io.list_names("bench").filter(name => name.ends_with(".json"))
+  names.map(name => io.read_text("bench/{name}"))
+}
+
+test "each violation gets one record, which ends at its first cause and outlasts a power cut" {
+  on_bench(() => {
+    bench = Bench.new()
+    _ = start_permitted(bench)
+    for message in ["vision track", "arm move", "noise"] { bench.send(message) }
+    wait(1s)
+    expect status().contains("(saved in violation-2027-03-01T")
+    expect reset().exit_code == 0
+    bench.send("arm sense")
+    wait(1s)
+    power_loss()
+
+    [first, second] =
+      saved_records().map(text => json.parse(text))[..] else panic("not two records")
+    expect first.at("summary").text() == "vision went from track to track, and not to grab"
+    expect first.at("recent").items().count() == 11
+    expect first.at("recent").item(10).at("checkpoint").text() == "track"
+    expect second.at("cause").at("rule").text() == "overdue"
+    expect second.at("recent").items().count() == 1
+  })
+}
+
+test "a bad disk doesn't delay the hold or the stop, and the reset waits for the record" {
+  on_bench(() => {
+    bench = Bench.new()
+    _ = start_permitted(bench)
+    set_disk_fault(each(:full, :error, :stalled("bench")))
+    bench.send("arm move")
+    wait(1ms)
+    expect bench.signals() == "hold"
+    wait(501ms)
+    expect bench.signals() == "hold stop" and status().contains("(not saved")
+    expect reset() == refused("the violation's record hasn't been saved yet")
+
+    set_disk_fault(:ok)
+    wait(2s)
+    expect saved_records().size == 1 and reset().exit_code == 0
+  })
+}
+
+test "a shutdown saves the record that's outstanding, or else prints it" {
+  on_bench(() => {
+    bench = Bench.new()
+    watchdog = start_permitted(bench)
+    set_disk_fault(each(:full, :stalled("bench")))
+    bench.send("arm move")
+    wait(10ms)
+    is_disk_mended = each(true, false)
+    if is_disk_mended { set_disk_fault(:ok) }
+
+    watchdog.signal(:term)
+    wait(1ms)
+    expect bench.signals() == "hold stop"
+    if is_disk_mended {
+      expect watchdog.wait_for_exit(5s) == 0 and saved_records().size == 1
+    } else {
+      expect watchdog.wait_for_exit(5s) == 1 and watchdog.stderr().contains("out_of_order")
+    }
+  })
+}
+
+test "whatever fails, an earlier record is kept, and a reset means that the new one is safe" {
+  on_bench(() => {
+    bench = Bench.new()
+    _ = start_permitted(bench)
+    bench.send("arm move")
+    wait(600ms)
+    earlier = saved_records()
+    expect earlier.size == 1 and reset().exit_code == 0
+
+    var was_reset = false
+    simulate(() => {
+      bench.send("noise")
+      wait(600ms)
+      was_reset = reset().exit_code == 0
+    })
+
+    power_loss()
+    records = saved_records()
+    expect records.first() == earlier[0] and records.size <= 2
+    if was_reset { expect records.size == 2 and records[1].contains("noise") }
   })
 }

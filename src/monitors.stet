@@ -14,16 +14,25 @@ pub data Violation { cause: Cause, at: MonotonicTime }
 // Checkpoints are only judged while the latch is armed, and only a reset arms it.
 pub type Latch = never_reset | armed | tripped(Violation)
 
+// How far the record of a violation has got.
+pub type Saving = pending | failed(reason: Text) | saved(file_name: Text)
+
 pub table Refusal | reason: Str {
   already_armed   | "there's no violation to reset"
   still_holding   | "the robot hasn't been stopped yet"
+  not_saved       | "the violation's record hasn't been saved yet"
 }
 
 pub type Monitor {
   pub readonly hold_time: Duration,
   pub readonly trackers: List<Tracker>,
   pub readonly latch: Latch = :never_reset,
+  pub readonly saving: Saving = :pending,
 }
+  // A violation can't inherit the saved record of an earlier one.
+  claim @latch is :tripped(_) or @saving is :pending
+  claim every method except [note_saving, reset] { @saving == old @saving }
+
   // Nothing but a reset ends a violation or replaces its cause.
   claim every method except [reset] {
     if old @latch is not :armed { @latch == old @latch }
@@ -145,9 +154,13 @@ pub fn Monitor.fall_behind(edit self, checkpoints: Int, now: MonotonicTime) {
   }
 }
 
+pub fn Monitor.note_saving(edit self, outcome: Saving) {
+  if @latch is :tripped(_) { @saving = outcome }
+}
+
 // The operator's reset. It forgets every path, so that only later cycles count.
 pub fn Monitor.reset(edit self, now: MonotonicTime) {
-  claim succeeds == ((old self).signal(now) is :stop)
+  claim succeeds == old (@signal(now) is :stop and (@latch is :never_reset or @saving is :saved(_)))
   claim if fails { self == old self }
   claim if succeeds {
     @latch is :armed and every tracker in @trackers { tracker.path.is_empty() }
@@ -156,11 +169,12 @@ pub fn Monitor.reset(edit self, now: MonotonicTime) {
   match @signal(now) {
     :standby | :permit => fail Refusal.already_armed
     :hold => fail Refusal.still_holding
-    :stop => {}
+    :stop => if @latch is :tripped(_) and @saving is not :saved(_) { fail Refusal.not_saved }
   }
 
   @trackers = @trackers.map(tracker => Tracker.new(tracker.process))
   @latch = :armed
+  @saving = :pending
 }
 
 // Returns when the signal will change if nothing more is heard, or none if it won't.
@@ -181,10 +195,18 @@ pub fn Monitor.status(self, now: MonotonicTime) -> Text {
 
   reason: Text = match @latch {
     :never_reset => "waiting for the first reset"
-    :tripped(violation) => violation.cause.describe()
+    :tripped(violation) => "{violation.cause.describe()} ({@saving.describe()})"
     :armed if unready.is_empty() => "every process is keeping to its plan"
     :armed => "waiting for a clean cycle from {unready.join(", ")}"
   }
 
   "{@signal(now).name}: {reason}"
+}
+
+fn Saving.describe(self) -> Text {
+  match self {
+    :pending => "not saved yet"
+    :failed(reason) => "not saved: {reason}"
+    :saved(file_name) => "saved in {file_name}"
+  }
 }

@@ -26,7 +26,7 @@ test "nothing is permitted or judged before the first reset" {
   expect monitor.latch is :never_reset and monitor.signal(at(3ms)) is :stop
 }
 
-test "a violation holds and then stops, and a reset has to wait for the stop" {
+test "a violation holds and then stops, and a reset has to wait for the stop and the record" {
   var monitor = permitted()
   expect monitor.reset(at(4ms)) fails :already_armed
   monitor.hear_all([("arm move", 5ms)])
@@ -35,6 +35,10 @@ test "a violation holds and then stops, and a reset has to wait for the stop" {
   expect monitor.next_change(at(5ms)) == at(11ms) and monitor.next_change(at(11ms)) is none
   expect monitor.signal(at(11ms)) is :stop
 
+  expect monitor.reset(at(11ms)) fails :not_saved
+  monitor.note_saving(:failed("the disk is full"))
+  expect monitor.reset(at(11ms)) fails :not_saved
+  monitor.note_saving(:saved("first.json"))
   monitor.reset(at(11ms))
   expect monitor.signal(at(11ms)) is :standby and monitor.next_change(at(11ms)) is none
 }
@@ -73,6 +77,7 @@ test "a message from outside the plan is a violation" {
 test "cycles from before a reset don't count, and a violation in standby needs another reset" {
   var monitor = permitted()
   monitor.hear_all([("noise", 5ms), ("arm sense", 8ms), ("pump tick", 9ms)])
+  monitor.note_saving(:saved("first.json"))
   monitor.reset(at(11ms))
   monitor.hear_all([
     ("arm plan", 11ms),

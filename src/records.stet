@@ -28,9 +28,6 @@ pub fn Record.text(self) -> Text { "{json.pretty(json.encode(self))}\n" }
 // Saves the record in a file that's named for its time, and returns that name. It's safe to repeat
 // after a failure, and doesn't make a second copy.
 pub fn Record.save(self, folder: Path) -> Text {
-  // No file is ever replaced or removed.
-  claim never uses files except [files.read, io.save_new, io.sync_parent]
-
   text = @text()
   stem = "violation-{"{@time}".replace(":", "")}"
   var name = "{stem}.json", attempt = 1

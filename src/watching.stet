@@ -1,85 +1,107 @@
 // The one task that owns the monitor. It judges the checkpoints and pulses the robot, so that
-// nothing can come between a violation and the end of the permit.
+// nothing can come between a violation and the end of the permit. Whatever may wait for a disk or a
+// person is left to other tasks.
 import net
+import queue
 import tasks
 import server/mailbox
 import ./control { Answer, Command }
+import ./histories { History }
 import ./messages
-import ./monitors { Monitor }
+import ./monitors { Monitor, Saving }
 import ./plans { Plan }
+import ./records { Record }
 import ./robot
 
 const max_datagram_bytes = 65_535
 
-pub data SocketFailed {}
-
 // Other tasks reach the monitor only by asking this one.
-shared port Inbox = mailbox.Mailbox<Command, Answer>
+pub type Request = command(Command) | note_saving(Saving)
+pub shared port Inbox = mailbox.Mailbox<Request, Answer>
 const has_mail = tasks.Notify.new()
 
-pub data Endpoints { checkpoints: net.Socket, robot: net.Socket, operators: net.Conn }
+// The records that are waiting to be saved. There's at most one, since a reset waits for it.
+pub shared port Unsaved = queue.Queue<Record> { handle }
 
-type Watch {
+pub data SocketFailed {}
+
+pub type Watch {
   checkpoints: net.Socket,
   max_backlog: Int,
   line: robot.Line,
   monitor: Monitor,
+  history: History,
+  // The record of the current violation, once it has been queued.
+  record: Record? = none,
   datagram: List<u8> = [],
 }
 
-// Runs until it's canceled.
-pub fn run(plan: Plan, take endpoints: Endpoints) {
-  Endpoints { checkpoints, robot: to_robot, operators } = take endpoints
-  line = robot.Line.new(to_robot, plan.pulse_interval)
-  var watch = Watch { checkpoints, max_backlog: plan.max_backlog, line, monitor: Monitor.new(plan) }
-  with Inbox = mailbox.new() {
-    tasks.cancel_when(() => watch.run(), () => control.serve(operators, command => ask(command)))
-  }
-}
-
-fn ask(command: Command) -> Answer {
+pub fn ask(request: Request) -> Answer {
   has_mail.wake_all()
-  mailbox.call(Inbox, command)
+  mailbox.call(Inbox, request)
 }
 
-// However this ends, the last thing that the robot is told is to stop.
-fn Watch.run(edit self) {
-  @repeat_rounds() catch e {
-    @line.finish()
-    fail e
+pub fn unsaved(take request: queue.Request<Record>) -> queue.Response<Record> {
+  Unsaved.handle(request)
+}
+
+pub fn Watch.new(plan: Plan, take checkpoints: net.Socket, take to_robot: net.Socket) -> Watch {
+  Watch {
+    checkpoints,
+    max_backlog: plan.max_backlog,
+    line: robot.Line.new(to_robot, plan.pulse_interval),
+    monitor: Monitor.new(plan),
+    history: History.new(plan),
   }
-
-  @line.finish()
 }
 
-fn Watch.repeat_rounds(edit self) {
+// Runs until it's canceled. Call `finish` afterward, even if this fails.
+pub fn Watch.run(edit self) {
   while tasks.yield_now() {
     is_caught_up = @hear_backlog()
     now = Clock.monotonic()
     @monitor.check_deadlines(now)
-    while Inbox.try_receive() is some((ticket, command)) {
-      Inbox.reply(ticket, @obey(command, now, is_caught_up))
+    while Inbox.try_receive() is some((ticket, request)) {
+      Inbox.reply(ticket, @answer(request, now, is_caught_up))
     }
 
     @line.pulse(@monitor, now)
+    @queue_record()
     if is_caught_up { @wait(now) }
   }
 }
 
-fn Watch.obey(edit self, command: Command, now: MonotonicTime, is_caught_up: Bool) -> Answer {
-  match command {
-    :status => {}
+// Stops the robot, and returns any record that isn't known to be saved.
+pub fn Watch.finish(edit self) -> Record? {
+  @line.finish()
+  @queue_record()
+  if @monitor.saving is :saved(_) { none } else { @record }
+}
+
+fn Watch.answer(edit self, request: Request, now: MonotonicTime, is_caught_up: Bool) -> Answer {
+  match request {
+    :command(:status) => {}
     // Checkpoints from before the reset mustn't count toward a clean cycle.
-    :reset if not is_caught_up => return Answer {
-      text: "checkpoints are arriving faster than they can be read",
-      is_refusal: true,
+    :command(:reset) if not is_caught_up =>
+      return Answer.refusal("checkpoints are arriving faster than they can be read")
+    :command(:reset) => {
+      @monitor.reset(now) catch refusal { return Answer.refusal(refusal.reason) }
+      @history.clear()
+      @record = none
     }
-    :reset => @monitor.reset(now) catch refusal {
-      return Answer { text: refusal.reason, is_refusal: true }
-    }
+    :note_saving(outcome) => @monitor.note_saving(outcome)
   }
 
   Answer { text: @monitor.status(now) }
+}
+
+// Hands a new violation over to be saved.
+fn Watch.queue_record(edit self) {
+  if @record is not none { return }
+  :tripped(violation) = @monitor.latch else return
+  record = Record.new(violation, @history, Clock.now() - (Clock.monotonic() - violation.at))
+  if not queue.try_put(unsaved, record) { panic("the last record was saved before the reset") }
+  @record = record
 }
 
 // Judges the checkpoints that have arrived. Returns false if there may be more.
@@ -121,6 +143,13 @@ fn Watch.wait(edit self, now: MonotonicTime) {
 }
 
 fn Watch.hear_datagram(edit self) {
-  @monitor.hear(messages.parse(@datagram), Clock.monotonic())
+  // The history stops at a violation, so that it ends with the checkpoints that led up to it.
+  if @monitor.latch is :armed {
+    message = messages.parse(@datagram)
+    now = Clock.monotonic()
+    @history.add(message, now)
+    @monitor.hear(message, now)
+  }
+
   @datagram.clear()
 }

@@ -1,0 +1,52 @@
+// Runs the watchdog's tasks side by side, and winds them up in order.
+import net
+import queue
+import tasks
+import server/mailbox
+import ./control
+import ./plans { Plan }
+import ./recorder
+import ./records { Record }
+import ./watching { Inbox, Unsaved, Watch }
+
+// How long a shutdown waits for a record that hasn't been saved.
+pub const last_save_time = 3s
+
+pub data Endpoints { checkpoints: net.Socket, robot: net.Socket, operators: net.Conn }
+
+pub type Failure = socket_failed | record_lost(Record, reason: Text)
+
+// Runs until it's canceled.
+pub fn run(plan: Plan, take endpoints: Endpoints, folder: Path) {
+  Endpoints { checkpoints, robot, operators } = take endpoints
+  var watch = Watch.new(plan, checkpoints, robot)
+  with Inbox = mailbox.new(), Unsaved = queue.Queue<Record>.new(1) {
+    (unsaved, _, _) = tasks.race(
+      () => {
+        watch.run() catch watching.SocketFailed(_) {}
+        watch.finish()
+      },
+      () => control.serve(operators, command => watching.ask(:command(command))),
+      () => save_records(folder),
+    )
+    if unsaved is some(record) { save_last(record, folder) }
+  }
+
+  // Without a cancel, the race only ends if the socket for checkpoints or operators has failed.
+  if not tasks.is_canceled() { fail Failure.socket_failed }
+}
+
+fn save_records(folder: Path) {
+  while queue.pop(watching.unsaved) is :ok(record) {
+    recorder.keep_trying(record, folder, outcome => {
+      // This only fails at a shutdown, which then sees to the record itself.
+      _ = watching.ask(:note_saving(outcome)) catch _ { return }
+    })
+  }
+}
+
+fn save_last(record: Record, folder: Path) {
+  if tasks.uncanceled(last_save_time, () => recorder.save(record, folder)) is :failed(reason) {
+    fail Failure.record_lost(record, reason)
+  }
+}
