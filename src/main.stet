@@ -19,7 +19,7 @@ claim never uses files except [
 ]
 
 // How long a shutdown may take.
-const grace = service.last_save_time + 2s
+const grace = service.last_save_time + 5s
 
 // Watches robot software for checkpoints that come too early, too late or out of order, and
 // withholds permission to move.

@@ -315,3 +315,35 @@ test "whatever fails, an earlier record is kept, and a reset means that the new 
     if was_reset { expect records.size == 2 and records[1].contains("noise") }
   })
 }
+
+test "each change is printed with its time" {
+  on_bench(() => {
+    bench = Bench.new()
+    watchdog = start_permitted(bench)
+    bench.send("arm move")
+    wait(1s)
+
+    lines = watchdog.stdout().lines().map(line => copy line)
+    expect lines.all(line => line.starts_with("2027-03-01T"))
+    cause = "arm went from move to move, and not to sense"
+    saved = "saved in {io.list_names("bench").last() else "nothing"}"
+    expect lines.map(line => copy (line.cut(' ').1 else "")) == [
+      "stop: waiting for the first reset",
+      "standby: waiting for a clean cycle from arm, vision",
+      "permit: every process is keeping to its plan",
+      "hold: {cause} (not saved yet)",
+      "hold: {cause} ({saved})",
+      "stop: {cause} ({saved})",
+    ]
+  })
+}
+
+test "the watch goes on when nobody reads its output" {
+  on_bench(() => {
+    bench = Bench.new()
+    watchdog = start_permitted(bench)
+    watchdog.close_output()
+    wait(1s)
+    expect bench.signals() == "permit hold stop" and watchdog.exit_code() is none
+  })
+}

@@ -3,6 +3,7 @@ import net
 import queue
 import tasks
 import server/mailbox
+import ./announcements { Unprinted }
 import ./control
 import ./plans { Plan }
 import ./recorder
@@ -20,14 +21,17 @@ pub type Failure = socket_failed | record_lost(Record, reason: Text)
 pub fn run(plan: Plan, take endpoints: Endpoints, folder: Path) {
   Endpoints { checkpoints, robot, operators } = take endpoints
   var watch = Watch.new(plan, checkpoints, robot)
-  with Inbox = mailbox.new(), Unsaved = queue.Queue<Record>.new(1) {
-    (unsaved, _, _) = tasks.race(
+  with Inbox = mailbox.new(),
+      Unsaved = queue.Queue<Record>.new(1),
+      Unprinted = announcements.new_queue() {
+    (unsaved, _, _, _) = tasks.race(
       () => {
         watch.run() catch watching.SocketFailed(_) {}
         watch.finish()
       },
       () => control.serve(operators, command => watching.ask(:command(command))),
       () => save_records(folder),
+      () => announcements.print_all(),
     )
     if unsaved is some(record) { save_last(record, folder) }
   }

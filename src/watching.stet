@@ -5,10 +5,11 @@ import net
 import queue
 import tasks
 import server/mailbox
+import ./announcements
 import ./control { Answer, Command }
 import ./histories { History }
 import ./messages
-import ./monitors { Monitor, Saving }
+import ./monitors { Monitor, Saving, Signal }
 import ./plans { Plan }
 import ./records { Record }
 import ./robot
@@ -33,6 +34,7 @@ pub type Watch {
   history: History,
   // The record of the current violation, once it has been queued.
   record: Record? = none,
+  announced: (Signal, Saving)? = none,
   datagram: List<u8> = [],
 }
 
@@ -67,6 +69,7 @@ pub fn Watch.run(edit self) {
 
     @line.pulse(@monitor, now)
     @queue_record()
+    @announce_change(now)
     if is_caught_up { @wait(now) }
   }
 }
@@ -76,6 +79,13 @@ pub fn Watch.finish(edit self) -> Record? {
   @line.finish()
   @queue_record()
   if @monitor.saving is :saved(_) { none } else { @record }
+}
+
+fn Watch.announce_change(edit self, now: MonotonicTime) {
+  state = (@monitor.signal(now), @monitor.saving)
+  if state == @announced { return }
+  announcements.announce(@monitor.status(now))
+  @announced = state
 }
 
 fn Watch.answer(edit self, request: Request, now: MonotonicTime, is_caught_up: Bool) -> Answer {
