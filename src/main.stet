@@ -6,8 +6,11 @@ import settings
 import sockets
 import system
 import ./control
+import ./monitors
 import ./plans { Plan }
+import ./robot
 import ./service
+import ./watching
 
 // No file is ever replaced or removed, so no record is.
 claim never uses files except [
@@ -17,6 +20,10 @@ claim never uses files except [
   io.save_new,
   io.sync_parent,
 ]
+
+// The robot is only sent the monitor's signal or a last stop, and only an operator resets.
+claim never uses Udp.write except [robot.Line.pulse, robot.Line.finish]
+claim never uses monitors.Monitor.reset except [watching.Watch.answer]
 
 // How long a shutdown may take.
 const grace = service.last_save_time + 5s
@@ -78,12 +85,16 @@ fn claim_folder(folder: Path) -> io.Lock {
 }
 
 fn open_endpoints(options: Run) -> service.Endpoints {
-  :ok(robot) = take Udp.connect(options.robot.host, options.robot.port)
+  :ok(to_robot) = take Udp.connect(options.robot.host, options.robot.port)
     else fail CannotStart { reason: "can't reach the robot at {options.robot.host}" }
 
   {
     checkpoints = net.listen_udp(options.listen.host, options.listen.port)
-    service.Endpoints { checkpoints, robot, operators: control.listen(options.folder.path()) }
+    service.Endpoints {
+      checkpoints,
+      robot: to_robot,
+      operators: control.listen(options.folder.path()),
+    }
   } catch e {
     fail CannotStart { reason: "{e}" }
   }

@@ -1,5 +1,7 @@
+import json
 import ./fixtures { at }
 import ./messages
+import ./plans { Process }
 
 fn Monitor.hear_all(edit self, heard: [(Str, Duration)]) {
   for (text, time) in heard { @hear(messages.parse(text), at(time)) }
@@ -90,4 +92,113 @@ test "cycles from before a reset don't count, and a violation in standby needs a
   monitor.hear_all([("pump tick", 13ms), ("arm plan", 15ms), ("arm sense", 16ms)])
   expect monitor.signal(at(16ms)) is :hold
   expect monitor.cause().starts_with("pump went from tick to tick in 0")
+}
+
+// A slow model, which keeps no state but the checkpoints since the reset.
+data Logged { process: Process, checkpoint: Text, time: Duration }
+
+fn visits_of(log: [Logged], process: Process) -> List<Logged> {
+  log.filter(entry => entry.process.name == process.name)
+}
+
+// Returns the rule that the next checkpoint breaks, by its name in a record.
+fn model_broken_rule(log: [Logged], next: Logged) -> Text? {
+  steps = next.process.steps
+  earlier = visits_of(log, next.process)
+  last = earlier.last() else {
+    return if steps.any(step => step.from == next.checkpoint) { none } else { "unknown_checkpoint" }
+  }
+
+  step = steps.first_where(step => step.from == last.checkpoint and step.to == next.checkpoint)
+    else return "out_of_order"
+  if next.time < last.time + step.shortest { return "too_early" }
+  if next.time > last.time + step.longest { "too_late" } else { none }
+}
+
+fn model_deadline(log: [Logged], process: Process) -> Duration? {
+  visits = visits_of(log, process)
+  last = try visits.last()
+  ways_on = process.steps.filter(step => step.from == last.checkpoint)
+  ways_on.map(step => last.time + step.longest).max()
+}
+
+type Gap = Int where 0 <= it <= 6
+
+// Most actions follow the plan, so that runs get as far as a permit.
+type Action = arm_goes_on | arm_gives_up | pump_ticks | arm_sends(Checkpoint) | reset
+type Checkpoint = sense | plan | move | dance
+
+fn checkpoint_for(action: Action, log: [Logged], time: Duration) -> Logged? {
+  arm = fixtures.arm()
+  visits = visits_of(log, arm)
+  from = visits.last()?.checkpoint else "move"
+  ways_on = arm.steps.filter(step => step.from == from)
+  match action {
+    :arm_goes_on => Logged { process: arm, checkpoint: ways_on[0].to, time }
+    :arm_gives_up => Logged { process: arm, checkpoint: ways_on[ways_on.size - 1].to, time }
+    :pump_ticks => Logged { process: fixtures.pump(), checkpoint: "tick", time }
+    :arm_sends(checkpoint) => Logged { process: arm, checkpoint: checkpoint.name, time }
+    :reset => none
+  }
+}
+
+test "the signal, the blame and the next deadline match the model" (actions: List<(Gap, Action)>) {
+  plan = fixtures.plan()
+  var monitor = permitted(), time = 4ms, blame: (Text, Text)? = none, stop_time = 0ms
+  var log = [
+    (0, "sense", 0ms),
+    (1, "tick", 0ms),
+    (0, "plan", 2ms),
+    (0, "sense", 4ms),
+    (1, "tick", 4ms),
+  ].map(((index, checkpoint, when)) => Logged {
+    process: plan.processes[index],
+    checkpoint,
+    time: when,
+  })
+
+  for (gap, action) in actions {
+    time += 1ms * gap
+    next = checkpoint_for(action, log, time)
+    if next is some(entry) {
+      monitor.hear(:checkpoint(entry.process.name, entry.checkpoint), at(time))
+    } else {
+      monitor.check_deadlines(at(time))
+      monitor.note_saving(:saved("record.json"))
+      monitor.reset(at(time)) catch Refusal(_) {}
+    }
+
+    if blame is none {
+      stop_time = time + plan.hold_time
+      missed =
+        plan.processes.filter(process => model_deadline(log, process) is some(due) and due < time)
+      if missed.min_by(process => model_deadline(log, process) else time) is some(late) {
+        blame = (late.name, "overdue")
+      } else if next is some(entry) {
+        if model_broken_rule(log, entry) is some(rule) {
+          blame = (entry.process.name, rule)
+        } else {
+          log.push(entry)
+        }
+      }
+    } else if action is :reset and time >= stop_time {
+      blame = none
+      log.clear()
+    }
+
+    if blame is some((process, rule)) {
+      expect monitor.signal(at(time)) == if time < stop_time { :hold } else { :stop }
+      :tripped(violation) = monitor.latch else panic("it holds or stops")
+      expect json.encode(violation.cause)
+        .starts_with("\{\"rule\":\"{rule}\",\"process\":\"{process}\"")
+    } else {
+      have_cycled = plan.processes.all(process => {
+        visits_of(log, process).count(entry => entry.checkpoint == process.start) >= 2
+      })
+
+      expect monitor.signal(at(time)) == if have_cycled { :permit } else { :standby }
+      deadlines = plan.processes.filter_map(process => model_deadline(log, process))
+      expect monitor.next_change(at(time)) == deadlines.min().map(due => at(due + 1us))
+    }
+  }
 }

@@ -37,6 +37,10 @@ pub fn Line.finish(edit self) {
 // The result is ignored because the robot may not be listening yet. A permit that's lost is safe,
 // and the other signals are repeated at the next pulse.
 fn Line.send(edit self, signal: Signal) {
+  claim before Udp.write(_, datagram) {
+    if datagram.starts_with("permit") { signal is :permit }
+  }
+
   @count += 1
   @last_sent = signal
   _ = tasks.limit_waits(@interval, () => Udp.write(@socket, "{signal.name} {@count}\n"))

@@ -89,6 +89,8 @@ fn Watch.announce_change(edit self, now: MonotonicTime) {
 }
 
 fn Watch.answer(edit self, request: Request, now: MonotonicTime, is_caught_up: Bool) -> Answer {
+  claim before Monitor.reset(_, _) { request is :command(:reset) and is_caught_up }
+
   match request {
     :command(:status) => {}
     // Checkpoints from before the reset mustn't count toward a clean cycle.
