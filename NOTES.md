@@ -25,3 +25,19 @@
    keeps to its plan is never stopped, as long as the watchdog keeps up.
 5. A violation holds the robot at once and stops it after the hold time, whatever the disk, the
    terminal or an operator is doing.
+
+## Other rules that a user would notice
+- After a reset, a process's first checkpoint may be any in its plan, and it's judged from there on.
+- A process has no deadline until that first checkpoint, so a dead one keeps the signal at `standby`.
+- A violation in `standby` is like any other: it holds, stops, is saved and needs another reset.
+- Checkpoints are neither judged nor kept from a violation, or from the start, until the reset.
+- At a branch, the slowest step sets the deadline. Missing it is `overdue`, and a checkpoint that
+  meets it but exceeds its own step's limit is `too_late`.
+- If several rules are found broken at once, the cause is the deadline that was missed first.
+- A plan is refused if it has an unknown field, a repeated process or step, a checkpoint that no step
+  leaves, or a start that's on no cycle. A name is one word of visible ASCII characters.
+- A reset is refused while checkpoints are arriving faster than they can be read.
+- A record that can't be saved is tried again each second, and the status says why it failed. At a
+  shutdown it gets 3 s more, and is then printed to standard error, with exit code 1.
+- SIGINT, SIGTERM and SIGHUP send `stop` at once, with no hold, and end the run with exit code 0.
+- Only one watchdog can use a folder at a time.
