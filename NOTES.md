@@ -12,6 +12,7 @@
   process whose memory is damaged. So stray traffic on the checkpoint port stops the robot.
 - **Whose clock times a step?** The watchdog's, as it reads each checkpoint, since a faulty process
   can't be trusted to time itself. A plan's limits need room for the bench's scheduling delays.
+  A violation counts from when it's read, so one pulse can cross with it on the way.
 - **Can the way to the watchdog lose checkpoints?** We assume that it's one machine, or a link that
   doesn't. A lost legal checkpoint usually shows as a violation, but a lost illegal one isn't seen.
   A full socket would lose them too, so falling `max_backlog` behind is a violation of its own.

@@ -22,7 +22,8 @@ claim never uses files except [
 ]
 
 // The robot is only sent the monitor's signal or a last stop, and only an operator resets.
-claim never uses Udp.write except [robot.Line.pulse, robot.Line.finish]
+claim never uses Udp except [Udp.listen, Udp.connect, Udp.receive, Udp.receive_now, robot.Line.send]
+claim never uses robot.Line.send except [robot.Line.pulse, robot.Line.finish]
 claim never uses monitors.Monitor.reset except [watching.Watch.answer]
 
 // How long a shutdown may take.
