@@ -15,7 +15,9 @@
   A violation counts from when it's read, so one pulse can cross with it on the way.
 - **Can the way to the watchdog lose checkpoints?** We assume that it's one machine, or a link that
   doesn't. A lost legal checkpoint usually shows as a violation, but a lost illegal one isn't seen.
-  A full socket would lose them too, so falling `max_backlog` behind is a violation of its own.
+  The watchdog's own socket counts what it drops, and any such drop is a violation.
+- **Should it run on a system that doesn't count a socket's drops?** We assume not, since an illegal
+  checkpoint could be lost there while the permit went on. `run` refuses to start. Linux counts them.
 
 ## Rules that must always hold
 1. No permit pulse is sent after a violation until an operator resets the watchdog and every process
@@ -35,6 +37,8 @@
 - At a branch, the slowest step sets the deadline. Missing it is `overdue`, and a checkpoint that
   meets it but exceeds its own step's limit is `too_late`.
 - If several rules are found broken at once, the cause is the deadline that was missed first.
+- A dropped checkpoint is `lost_checkpoints`. It's noticed after those that were waiting have been
+  judged, so one of them may get the blame, even if it's only out of order because of the gap.
 - A plan is refused if it has an unknown field, a repeated process or step, a checkpoint that no step
   leaves, or a start that's on no cycle. A name is one word of visible ASCII characters.
 - A reset is refused while checkpoints are arriving faster than they can be read.

@@ -12,6 +12,7 @@ pub type Cause =
   | unknown_process(UnknownCheckpoint)
   | unreadable_message(UnreadableMessage)
   | fell_behind(Backlog)
+  | lost_checkpoints(Loss)
 
 pub data MistimedStep { process: Text, step: Step, took: Milliseconds }
 pub data WrongTurn { process: Text, from: Text, to: Text, expected: List<Text> }
@@ -19,6 +20,7 @@ pub data Silence { process: Text, from: Text, longest: Milliseconds, expected: L
 pub data UnknownCheckpoint { process: Text, checkpoint: Text }
 pub data UnreadableMessage { excerpt: Text }
 pub data Backlog { checkpoints: Int }
+pub data Loss { checkpoints: Int }
 
 pub Cause is Json { tag = :member("rule") }
 MistimedStep is Json { took as "took_ms" }
@@ -37,6 +39,8 @@ pub fn Cause.describe(self) -> Text {
     :unreadable_message(fault) => "a message wasn't a process and a checkpoint: \"{fault.excerpt}\""
     :fell_behind(backlog) =>
       "the watchdog fell {backlog.checkpoints} checkpoints behind, and may have lost some"
+    :lost_checkpoints(loss) =>
+      "the watchdog's socket dropped {loss.checkpoints.with_noun("checkpoint", "checkpoints")}"
   }
 }
 

@@ -89,16 +89,16 @@ fn open_endpoints(options: Run) -> service.Endpoints {
   :ok(to_robot) = take Udp.connect(options.robot.host, options.robot.port)
     else fail CannotStart { reason: "can't reach the robot at {options.robot.host}" }
 
-  {
-    checkpoints = net.listen_udp(options.listen.host, options.listen.port)
-    service.Endpoints {
-      checkpoints,
-      robot: to_robot,
-      operators: control.listen(options.folder.path()),
-    }
-  } catch e {
+  checkpoints = net.listen_udp(options.listen.host, options.listen.port) catch e {
     fail CannotStart { reason: "{e}" }
   }
+
+  if watching.count_dropped(checkpoints) is none {
+    fail CannotStart { reason: "this system doesn't report the checkpoints that a socket drops" }
+  }
+
+  operators = control.listen(options.folder.path()) catch e { fail CannotStart { reason: "{e}" } }
+  service.Endpoints { checkpoints, robot: to_robot, operators }
 }
 
 fn run(file: cli.File, options: Run) -> u8 {

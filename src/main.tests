@@ -2,6 +2,7 @@
 import json
 import net
 import sim
+import sockets
 import tasks
 import server/scenarios {
   CommandResult, HostProcess, power_loss, run_command, set_disk_fault, start_command, wait,
@@ -22,9 +23,35 @@ const run_arguments = "run plan.json --listen 127.0.0.1:7400 --robot 127.0.0.1:7
 // The test's ends of the watchdog's sockets.
 type Bench { to_watchdog: net.Socket, robot: net.Socket }
 
+// A simulated socket never counts its drops, so the tests set that count. With none, the system
+// doesn't report one.
+type DropCount { count: Int? = 0 }
+shared port Drops = DropCount { get, set }
+with Drops = DropCount {}
+
+fn DropCount.get(self) -> Int? { @count }
+fn DropCount.set(edit self, count: Int?) { @count = count }
+
+type CountingSockets {}
+
+CountingSockets is Datagrams {
+  forward open, set_option, bind, connect, listen, accept, local_address, accept_sender
+  forward set_permissions, join_multicast, leave_multicast, send, send_path, receive, reply_from
+  forward receive_local
+
+  fn get_option(self, socket: net.Socket, what: sockets.SocketOption) -> Datagrams.get_option {
+    if what is not :dropped { return Datagrams.get_option(socket, what) }
+    if Drops.get() is some(count) { :ok(:number(count)) } else { :failed(:absent) }
+  }
+}
+
+fn main_on_bench() -> u8 {
+  with Datagrams = CountingSockets {} { main() }
+}
+
 fn on_bench(scene: fn()) {
   sim.set_max_delay(0ms)
-  scenarios.run(main, autostart: false, files: [("plan.json", demo_plan)], scene)
+  scenarios.run(main_on_bench, autostart: false, files: [("plan.json", demo_plan)], scene)
 }
 
 fn Bench.new() -> Bench {
@@ -186,6 +213,34 @@ test "no permit is sent when an illegal checkpoint is queued or lost behind lega
     watchdog.signal(:cont)
     wait(50ms)
     expect bench.signals() == "stop standby hold" and status().starts_with("hold: {cause}")
+  })
+}
+
+test "a dropped checkpoint is a violation, but not one from before the reset" {
+  (earlier, later, lost) =
+    each((0, 1, "1 checkpoint"), (7, 10, "3 checkpoints"), (4_294_967_295, 1, "2 checkpoints"))
+  on_bench(() => {
+    bench = Bench.new()
+    Drops.set(earlier)
+    _ = start_permitted(bench)
+
+    Drops.set(later)
+    wait(21ms)
+    expect bench.signals() == "hold"
+    expect status().starts_with("hold: the watchdog's socket dropped {lost} (")
+  })
+}
+
+test "nothing is permitted unless dropped checkpoints can be counted" {
+  on_bench(() => {
+    bench = Bench.new()
+    watchdog = start_permitted(bench)
+    Drops.set(none)
+    expect watchdog.wait_for_exit(1s) == 1 and bench.signals() == "stop"
+    expect watchdog.stderr() == "watchdog: a socket failed\n"
+
+    stderr = "watchdog: this system doesn't report the checkpoints that a socket drops\n"
+    expect run_command(run_arguments) == CommandResult { exit_code: 2, stderr }
   })
 }
 

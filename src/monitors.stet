@@ -1,6 +1,6 @@
 // Judges all the processes together, and decides what the robot is told. It has no clock of its
 // own, so each call is given the time.
-import ./causes { Backlog, Cause, UnknownCheckpoint, UnreadableMessage }
+import ./causes { Backlog, Cause, Loss, UnknownCheckpoint, UnreadableMessage }
 import ./messages { Message }
 import ./plans { Plan }
 import ./trackers { Tracker, Visit, may_follow }
@@ -145,12 +145,22 @@ fn follow(edit all: List<Tracker>, message: Message, now: MonotonicTime) -> Caus
   }
 }
 
-// Trips the latch because checkpoints may have been lost, and any of them could have been illegal.
+// Trips the latch because checkpoints aren't being judged as they come.
 pub fn Monitor.fall_behind(edit self, checkpoints: Int, now: MonotonicTime) {
   claim @latch is not :armed
+  claim if old @latch is :armed { @latch is :tripped(violation) and violation.at == now }
 
   if @latch is :armed {
     @latch = :tripped(Violation { cause: :fell_behind(Backlog { checkpoints }), at: now })
+  }
+}
+
+// Trips the latch because checkpoints were lost, and any of them could have been illegal.
+pub fn Monitor.lose(edit self, checkpoints: Int, now: MonotonicTime) {
+  claim if old @latch is :armed { @latch is :tripped(violation) and violation.at == now }
+
+  if @latch is :armed {
+    @latch = :tripped(Violation { cause: :lost_checkpoints(Loss { checkpoints }), at: now })
   }
 }
 

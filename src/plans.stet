@@ -21,8 +21,7 @@ pub data Plan {
   pulse_interval: PositiveTime,
   hold_time: PositiveTime,  // from a violation to the stop
   history: Count = 50,      // how many checkpoints of each process go in a record
-  // A full socket drops checkpoints without a word, so this has to be fewer than a socket holds.
-  // With Linux's usual limits, that's about 500.
+  // Finding this many checkpoints waiting in a row is a violation, since they're being timed late.
   max_backlog: Count = 200,
   processes: List<Process>,
 } where not processes.is_empty(), "there are no processes to watch"

@@ -3,6 +3,7 @@
 // person is left to other tasks.
 import net
 import queue
+import sockets
 import tasks
 import server/mailbox
 import ./announcements
@@ -29,6 +30,8 @@ pub data SocketFailed {}
 pub type Watch {
   checkpoints: net.Socket,
   max_backlog: Int,
+  // The socket's count of dropped datagrams, as it was last read.
+  dropped: u32 = 0,
   line: robot.Line,
   monitor: Monitor,
   history: History,
@@ -47,6 +50,13 @@ pub fn unsaved(take request: queue.Request<Record>) -> queue.Response<Record> {
   Unsaved.handle(request)
 }
 
+// Returns how many datagrams the socket has dropped, or none if the system doesn't say. The count
+// wraps around.
+pub fn count_dropped(socket: net.Socket) -> u32? {
+  :ok(:number(count)) = Datagrams.get_option(socket, :dropped) else return none
+  u32.wrap(count)
+}
+
 pub fn Watch.new(plan: Plan, take checkpoints: net.Socket, take to_robot: net.Socket) -> Watch {
   Watch {
     checkpoints,
@@ -61,6 +71,7 @@ pub fn Watch.new(plan: Plan, take checkpoints: net.Socket, take to_robot: net.So
 pub fn Watch.run(edit self) {
   while tasks.yield_now() {
     is_caught_up = @hear_backlog()
+    @check_losses()
     now = Clock.monotonic()
     @monitor.check_deadlines(now)
     while Inbox.try_receive() is some((ticket, request)) {
@@ -133,6 +144,23 @@ fn Watch.hear_backlog(edit self) -> Bool {
 
   @monitor.fall_behind(@max_backlog, Clock.monotonic())
   false
+}
+
+// A full socket drops datagrams without a word, and how many it holds depends on their size. So an
+// empty socket only means that everything was heard if its count of drops, read afterward, is
+// unchanged.
+fn Watch.check_losses(edit self) {
+  claim if succeeds {
+    last count_dropped returned some(count) and count == @dropped
+  }
+
+  claim if succeeds and old @monitor.latch is :armed {
+    (@monitor.latch is :armed) == (@dropped == old @dropped)
+  }
+
+  dropped = count_dropped(@checkpoints) else fail SocketFailed {}
+  if dropped != @dropped { @monitor.lose(dropped -% @dropped, Clock.monotonic()) }
+  @dropped = dropped
 }
 
 // Waits for a checkpoint or a command, or until there's something to send.
