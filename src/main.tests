@@ -45,8 +45,40 @@ CountingSockets is Datagrams {
   }
 }
 
+// A sender that's faster than the watchdog. Whenever the socket runs dry, it has sent another
+// "pump tick", until none are left.
+type Flooder { left: Int = 0, address: net.Peer? = none }
+shared port Flood = Flooder { start, is_on, note_address, next }
+with Flood = Flooder {}
+
+fn Flooder.start(edit self, datagrams: Int) { @left = datagrams }
+fn Flooder.is_on(self) -> Bool { @left > 0 }
+fn Flooder.note_address(edit self, address: net.Peer) { @address = address }
+
+fn Flooder.next(edit self) -> net.Peer? {
+  if @left == 0 { return none }
+  @left -= 1
+  @address
+}
+
+type FloodedSockets {}
+
+FloodedSockets is Udp {
+  forward listen, connect, connect_public, write, write_all, send, send_public, receive, reply
+  forward reply_all, close
+
+  fn receive_now(self, socket: net.Socket, edit into: List<u8>, max_bytes: Int) -> Udp.receive_now {
+    outcome = Udp.receive_now(socket, edit into, max_bytes)
+    if outcome is :ok(_, sender) { Flood.note_address(sender) }
+    if outcome is not :empty { return outcome }
+    sender = Flood.next() else return :empty
+    into.extend("pump tick")
+    :ok(into.size, sender)
+  }
+}
+
 fn main_on_bench() -> u8 {
-  with Datagrams = CountingSockets {} { main() }
+  with Datagrams = CountingSockets {}, Udp = FloodedSockets {} { main() }
 }
 
 fn on_bench(scene: fn()) {
@@ -213,6 +245,38 @@ test "no permit is sent when an illegal checkpoint is queued or lost behind lega
     watchdog.signal(:cont)
     wait(50ms)
     expect bench.signals() == "stop standby hold" and status().starts_with("hold: {cause}")
+  })
+}
+
+// Returns a heartbeat plan with this `max_backlog`.
+fn plan_with_backlog(max_backlog: Int) -> Text {
+  heartbeat_plan.replace(`"hold_ms"`, "\"max_backlog\": {max_backlog}, \"hold_ms\"")
+}
+
+fn start_pump(bench: Bench) -> HostProcess {
+  watchdog = start_watchdog()
+  expect reset().exit_code == 0
+  for _ in 0..2 { bench.send("pump tick") }
+  wait(1ms)
+  expect bench.signals() == "stop standby permit"
+  watchdog
+}
+
+test "a flood delays neither the hold nor the stop, however large the backlog may be" {
+  is_checkpoint_lost = each(false, true)
+  on_bench(() => {
+    write_file(
+      "plan.json",
+      plan_with_backlog(1_000_000_000).replace(`"hold_ms": 500`, `"hold_ms": 2`),
+    )
+    bench = Bench.new()
+    _ = start_pump(bench)
+
+    Flood.start(100_000)
+    if is_checkpoint_lost { Drops.set(1) }
+    bench.send(if is_checkpoint_lost { "pump tick" } else { "pump tock" })
+    wait(5ms)
+    expect bench.signals() == "hold stop" and Flood.is_on()
   })
 }
 

@@ -17,6 +17,10 @@ import ./robot
 
 const max_datagram_bytes = 65_535
 
+// After a violation, no more datagrams than this are read in a row, so that a flood can't put off
+// the hold or the stop.
+const batch_size = 200
+
 // Other tasks reach the monitor only by asking this one.
 pub type Request = command(Command) | note_saving(Saving)
 pub shared port Inbox = mailbox.Mailbox<Request, Answer>
@@ -134,7 +138,12 @@ fn Watch.hear_backlog(edit self) -> Bool {
     @monitor.latch is not :armed or last Udp.receive_now returned :empty
   }
 
-  for _ in 0..@max_backlog {
+  for heard in 0..@max_backlog {
+    if heard > 0 and heard % batch_size == 0 {
+      @check_losses()
+      if @monitor.latch is not :armed { return false }
+    }
+
     match Udp.receive_now(@checkpoints, edit @datagram, max_datagram_bytes) {
       :ok(_, _) => @hear_datagram()
       :empty => return true
