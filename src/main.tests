@@ -262,6 +262,22 @@ fn start_pump(bench: Bench) -> HostProcess {
   watchdog
 }
 
+test "any datagram is judged, whether it wakes the watchdog or is queued behind another" {
+  datagram: Text = each("", " ", "\n", "\u{0}", "pump tick{" ".repeat(65_497)}x")
+  is_queued = each(false, true)
+  on_bench(() => {
+    write_file("plan.json", heartbeat_plan)
+    bench = Bench.new()
+    _ = start_pump(bench)
+
+    if is_queued { bench.send("pump tick") }
+    bench.send(datagram)
+    wait(1ms)
+    expect bench.signals() == "hold"
+    expect status().starts_with("hold: a message wasn't a process and a checkpoint")
+  })
+}
+
 test "a flood delays neither the hold nor the stop, however large the backlog may be" {
   is_checkpoint_lost = each(false, true)
   on_bench(() => {

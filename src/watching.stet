@@ -71,9 +71,31 @@ pub fn Watch.new(plan: Plan, take checkpoints: net.Socket, take to_robot: net.So
   }
 }
 
+spec fn has_heard_each_read() -> Bool {
+  Watch.hear_datagram.calls.size
+    == Udp.receive_now.calls.count(call => call.result is some(:ok(_, _)))
+      + Udp.receive.calls.count(call => call.result is some(:ok(_, _)))
+}
+
+// A read skips a datagram that's over its limit, and UDP carries at most 65,527 bytes.
+spec fn can_hold_any_datagram(buffer: [u8], max_bytes: Int) -> Bool {
+  buffer.is_empty() and max_bytes >= 65_527
+}
+
 // Runs until it's canceled. Call `finish` afterward, even if this fails.
 pub fn Watch.run(edit self) {
+  // Each datagram that's read is heard exactly once, before the next read and the next pulse.
+  claim before Udp.receive_now { has_heard_each_read() }
+  claim before Udp.receive { has_heard_each_read() }
+  claim before robot.Line.pulse { has_heard_each_read() }
+
+  // It's read whole, and by itself.
+  claim before Udp.receive_now(_, buffer, max_bytes) { can_hold_any_datagram(buffer, max_bytes) }
+  claim before Udp.receive(_, buffer, max_bytes) { can_hold_any_datagram(buffer, max_bytes) }
+
   while tasks.yield_now() {
+    invariant has_heard_each_read()
+
     is_caught_up = @hear_backlog()
     @check_losses()
     now = Clock.monotonic()
@@ -138,12 +160,17 @@ fn Watch.hear_backlog(edit self) -> Bool {
     @monitor.latch is not :armed or last Udp.receive_now returned :empty
   }
 
+  claim before Watch.hear_datagram(watch) {
+    last Udp.receive_now(_, read, _) returned :ok(_, _) and watch.datagram == read
+  }
+
   for heard in 0..@max_backlog {
     if heard > 0 and heard % batch_size == 0 {
       @check_losses()
       if @monitor.latch is not :armed { return false }
     }
 
+    @datagram.clear()
     match Udp.receive_now(@checkpoints, edit @datagram, max_datagram_bytes) {
       :ok(_, _) => @hear_datagram()
       :empty => return true
@@ -174,9 +201,14 @@ fn Watch.check_losses(edit self) {
 
 // Waits for a checkpoint or a command, or until there's something to send.
 fn Watch.wait(edit self, now: MonotonicTime) {
+  claim before Watch.hear_datagram(watch) {
+    last Udp.receive(_, read, _) returned :ok(_, _) and watch.datagram == read
+  }
+
   var until = @line.next_pulse
   if @monitor.next_change(now) is some(change) { until = min(until, change) }
 
+  @datagram.clear()
   outcome = tasks.limit_waits(until - Clock.monotonic(), () => {
     tasks.cancel_on_wake(
       has_mail,
@@ -192,6 +224,15 @@ fn Watch.wait(edit self, now: MonotonicTime) {
 }
 
 fn Watch.hear_datagram(edit self) {
+  // While the latch is armed, any datagram at all goes to the monitor, once, with the time just
+  // read.
+  claim Monitor.hear.calls.size == if old @monitor.latch is :armed { 1 } else { 0 }
+  claim before Monitor.hear(monitor, message, now) {
+    monitor == old @monitor
+      and message == messages.parse(old @datagram)
+      and last Clock.monotonic returned now
+  }
+
   // The history stops at a violation, so that it ends with the checkpoints that led up to it.
   if @monitor.latch is :armed {
     message = messages.parse(@datagram)
@@ -199,6 +240,4 @@ fn Watch.hear_datagram(edit self) {
     @history.add(message, now)
     @monitor.hear(message, now)
   }
-
-  @datagram.clear()
 }

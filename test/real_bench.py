@@ -101,6 +101,12 @@ try:
     send(b"\xff" * 65507)
     expect_signals("hold", "stop")
 
+    # And the smallest, which mustn't be taken for an empty socket.
+    reset_once_saved()
+    earn_permit()
+    send(b"")
+    expect_signals("hold", "stop")
+
     # Nor may it matter that the output is closed.
     os.close(unread)
 
@@ -123,7 +129,7 @@ try:
     assert watchdog.wait(20) == 0
 
     rules = [json.load(open(path))["cause"]["rule"] for path in sorted(glob.glob("bench/*.json"))]
-    assert rules == ["unreadable_message", "fell_behind"], rules
+    assert rules == ["unreadable_message", "unreadable_message", "fell_behind"], rules
 finally:
     finished.set()
     watchdog.kill()
