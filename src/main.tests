@@ -296,6 +296,24 @@ test "a flood delays neither the hold nor the stop, however large the backlog ma
   })
 }
 
+test "a reset is refused until the checkpoints from before it have been read" {
+  on_bench(() => {
+    write_file("plan.json", heartbeat_plan)
+    bench = Bench.new()
+    _ = start_watchdog()
+
+    Flood.start(100_000)
+    for _ in 0..2 { bench.send("pump tick") }
+    expect reset() == refused("checkpoints are arriving faster than they can be read")
+    expect Flood.is_on()
+
+    wait(1s)
+    expect not Flood.is_on() and reset().exit_code == 0
+    wait(100ms)
+    expect bench.signals() == "stop standby"
+  })
+}
+
 test "a dropped checkpoint is a violation, but not one from before the reset" {
   (earlier, later, lost) =
     each((0, 1, "1 checkpoint"), (7, 10, "3 checkpoints"), (4_294_967_295, 1, "2 checkpoints"))

@@ -57,6 +57,11 @@ pub fn unsaved(take request: queue.Request<Record>) -> queue.Response<Record> {
 // Returns how many datagrams the socket has dropped, or none if the system doesn't say. The count
 // wraps around.
 pub fn count_dropped(socket: net.Socket) -> u32? {
+  claim if result is some(dropped) {
+    last Datagrams.get_option(socket, :dropped) returned :ok(:number(count))
+      and dropped == u32.wrap(count)
+  }
+
   :ok(:number(count)) = Datagrams.get_option(socket, :dropped) else return none
   u32.wrap(count)
 }
@@ -77,6 +82,13 @@ spec fn has_heard_each_read() -> Bool {
       + Udp.receive.calls.count(call => call.result is some(:ok(_, _)))
 }
 
+// The last read found nothing, and the drops have been checked since.
+spec fn is_socket_drained() -> Bool {
+  last Udp.receive_now returned :empty
+    and (after Udp.receive_now returned _ { Watch.check_losses returned _ })
+    and (after Udp.receive returned _ { Udp.receive_now called })
+}
+
 // A read skips a datagram that's over its limit, and UDP carries at most 65,527 bytes.
 spec fn can_hold_any_datagram(buffer: [u8], max_bytes: Int) -> Bool {
   buffer.is_empty() and max_bytes >= 65_527
@@ -92,6 +104,14 @@ pub fn Watch.run(edit self) {
   // It's read whole, and by itself.
   claim before Udp.receive_now(_, buffer, max_bytes) { can_hold_any_datagram(buffer, max_bytes) }
   claim before Udp.receive(_, buffer, max_bytes) { can_hold_any_datagram(buffer, max_bytes) }
+
+  // Nothing from before a reset is left unread, where it could count toward the clean cycle.
+  claim before Monitor.reset { is_socket_drained() }
+
+  // The permit is never left standing over a checkpoint that's unread or lost.
+  claim before robot.Line.pulse(_, monitor, _) {
+    monitor.latch is not :armed or is_socket_drained()
+  }
 
   while tasks.yield_now() {
     invariant has_heard_each_read()
@@ -187,7 +207,7 @@ fn Watch.hear_backlog(edit self) -> Bool {
 // unchanged.
 fn Watch.check_losses(edit self) {
   claim if succeeds {
-    last count_dropped returned some(count) and count == @dropped
+    last count_dropped(@checkpoints) returned some(count) and count == @dropped
   }
 
   claim if succeeds and old @monitor.latch is :armed {
