@@ -25,6 +25,8 @@ claim never uses files except [
 claim never uses Udp except [Udp.listen, Udp.connect, Udp.receive, Udp.receive_now, robot.Line.send]
 claim never uses robot.Line.send except [robot.Line.pulse, robot.Line.finish]
 claim never uses monitors.Monitor.reset except [watching.Watch.answer]
+claim never uses monitors.Monitor.new except [watching.Watch.new]
+claim never uses robot.Line.pulse except [watching.Watch.run]
 
 // How long a shutdown may take.
 const grace = service.last_save_time + 5s

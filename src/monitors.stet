@@ -66,6 +66,8 @@ pub fn Monitor.signal(self, now: MonotonicTime) -> Signal {
   claim (result is :permit)
     == (@latch is :armed
       and every tracker in @trackers { has_clean_cycle(tracker) and not tracker.is_overdue(now) })
+  claim if @latch is :never_reset { result is :stop }
+  claim if @latch is :armed { result is :standby | :permit }
   claim if @latch is :tripped(violation) {
     if now - violation.at < @hold_time { result is :hold } else { result is :stop }
   }

@@ -44,6 +44,10 @@ pub type Watch {
   announced: (Signal, Saving)? = none,
   datagram: List<u8> = [],
 }
+  // Only an operator's request can end a violation or replace its cause.
+  claim every method except [answer, run] {
+    if old @monitor.latch is not :armed { @monitor.latch == old @monitor.latch }
+  }
 
 pub fn ask(request: Request) -> Answer {
   has_mail.wake_all()
@@ -89,6 +93,12 @@ spec fn is_socket_drained() -> Bool {
     and (after Udp.receive returned _ { Udp.receive_now called })
 }
 
+spec fn is_reset_since_halt() -> Bool {
+  Monitor.reset returned _ and after robot.Line.send(_, signal) returned _ {
+    signal is :standby | :permit or Monitor.reset returned _
+  }
+}
+
 // A read skips a datagram that's over its limit, and UDP carries at most 65,527 bytes.
 spec fn can_hold_any_datagram(buffer: [u8], max_bytes: Int) -> Bool {
   buffer.is_empty() and max_bytes >= 65_527
@@ -96,6 +106,8 @@ spec fn can_hold_any_datagram(buffer: [u8], max_bytes: Int) -> Bool {
 
 // Runs until it's canceled. Call `finish` afterward, even if this fails.
 pub fn Watch.run(edit self) {
+  proved require @monitor.latch is :never_reset
+
   // Each datagram that's read is heard exactly once, before the next read and the next pulse.
   claim before Udp.receive_now { has_heard_each_read() }
   claim before Udp.receive { has_heard_each_read() }
@@ -113,14 +125,30 @@ pub fn Watch.run(edit self) {
     monitor.latch is not :armed or is_socket_drained()
   }
 
+  // What the robot sees: no permit before the first reset, or after a hold or stop until the next.
+  claim before robot.Line.send(_, signal) { signal is not :permit or is_reset_since_halt() }
+
+  // The signal comes from the monitor that has just checked its deadlines, by the real clock.
+  claim before robot.Line.pulse(_, monitor, now) {
+    last Clock.monotonic returned now
+      and (monitor.latch is not :armed
+        or not monitor.trackers.any(tracker => tracker.is_overdue(now)))
+  }
+
+  claim before Monitor.reset(_, now) { last Clock.monotonic returned now }
+  claim before Monitor.check_deadlines(_, now) { last Clock.monotonic returned now }
+
   while tasks.yield_now() {
     invariant has_heard_each_read()
+    invariant @monitor.latch is not :armed or is_reset_since_halt()
 
     is_caught_up = @hear_backlog()
     @check_losses()
     now = Clock.monotonic()
     @monitor.check_deadlines(now)
     while Inbox.try_receive() is some((ticket, request)) {
+      invariant @monitor.latch is not :armed or is_reset_since_halt()
+
       Inbox.reply(ticket, @answer(request, now, is_caught_up))
     }
 
@@ -147,6 +175,8 @@ fn Watch.announce_change(edit self, now: MonotonicTime) {
 
 fn Watch.answer(edit self, request: Request, now: MonotonicTime, is_caught_up: Bool) -> Answer {
   claim before Monitor.reset(_, _) { request is :command(:reset) and is_caught_up }
+  claim Monitor.reset returned _
+    or (@monitor.latch == old @monitor.latch and @monitor.trackers == old @monitor.trackers)
 
   match request {
     :command(:status) => {}
