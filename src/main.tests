@@ -8,6 +8,7 @@ import server/scenarios {
   CommandResult, HostProcess, power_loss, run_command, set_disk_fault, start_command, wait,
   write_file,
 }
+import ./monitors { Signal }
 
 with scenarios
 
@@ -176,6 +177,32 @@ test "the robot is told to stop at every pulse, and once more at a shutdown" {
     watchdog.signal(each(:term, :int, :hup))
     expect watchdog.wait_for_exit(1s) == 0
     expect bench.pulses() == ["stop 4\n"]
+  })
+}
+
+test "every signal is repeated at the plan's interval, and the pulses are numbered in turn" {
+  pulse_ms = each(7, 20)
+  on_bench(() => {
+    write_file("plan.json", heartbeat_plan.replace(`"pulse_ms": 20`, "\"pulse_ms\": {pulse_ms}"))
+    bench = Bench.new()
+    _ = start_watchdog()
+    var count = 0
+    for signal in [Signal.stop, :standby, :permit, :hold, :stop] {
+      match signal {
+        :standby => expect reset().exit_code == 0
+        :permit => bench.play("pump", ["tick"], 0ms, 2)
+        :hold => bench.send("pump tock")
+        :stop => wait(500ms)
+      }
+
+      wait(500us)
+      count += bench.pulses().size
+      for _ in 0..15 {
+        wait(1ms * pulse_ms)
+        count += 1
+        expect bench.pulses() == ["{signal.name} {count}\n"]
+      }
+    }
   })
 }
 

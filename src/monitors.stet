@@ -191,6 +191,17 @@ pub fn Monitor.reset(edit self, now: MonotonicTime) {
 
 // Returns when the signal will change if nothing more is heard, or none if it won't.
 pub fn Monitor.next_change(self, now: MonotonicTime) -> MonotonicTime? {
+  // Sleeping until then misses no stop and no deadline.
+  claim every later: MonotonicTime {
+    if now <= later and not (result is some(change) and change <= later) {
+      if @latch is :armed {
+        not @trackers.any(tracker => tracker.is_overdue(later))
+      } else {
+        @signal(later) == @signal(now)
+      }
+    }
+  }
+
   match @latch {
     :never_reset => none
     :tripped(violation) => if @signal(now) is :hold { violation.at + @hold_time } else { none }

@@ -6,17 +6,27 @@ import ./monitors { Monitor, Signal }
 
 pub type Line {
   socket: net.Socket,
-  interval: Duration,
+  pub readonly interval: Duration,
   count: Int = 0,
   last_sent: Signal? = none,
   pub readonly next_pulse: MonotonicTime = MonotonicTime.distant_past(),
 }
+  claim every method { @interval == old @interval }
 
 pub fn Line.new(take socket: net.Socket, interval: Duration) -> Line { Line { socket, interval } }
 
 // Sends the monitor's signal if it has changed or a pulse is due.
 pub fn Line.pulse(edit self, monitor: Monitor, now: MonotonicTime) {
   claim before Line.send(_, sent) { sent == monitor.signal(now) }
+  claim every Line.send(_, sent) returned _ { sent == monitor.signal(now) }
+  claim @last_sent == monitor.signal(now)
+
+  // Whatever the signal is, the next pulse is due within one interval of this one.
+  claim if monitor.signal(now) != old @last_sent or now >= old @next_pulse {
+    Udp.write.calls.size == 1 and @next_pulse <= now + @interval
+  } else {
+    Udp.write.calls.size == 0 and @next_pulse == old @next_pulse
+  }
 
   signal = monitor.signal(now)
   if signal == @last_sent and now < @next_pulse { return }
@@ -30,6 +40,7 @@ pub fn Line.pulse(edit self, monitor: Monitor, now: MonotonicTime) {
 // Tells the robot to stop, since nothing will be watching it from now on.
 pub fn Line.finish(edit self) {
   claim before Line.send(_, sent) { sent is :stop }
+  claim Udp.write called
 
   as_cleanup(() => @send(:stop))
 }
@@ -40,6 +51,9 @@ fn Line.send(edit self, signal: Signal) {
   claim before Udp.write(_, datagram) {
     if datagram.starts_with("permit") { signal is :permit }
   }
+
+  claim before Udp.write(_, datagram) { datagram == "{signal.name} {old @count + 1}\n" }
+  claim @count == old @count + 1
 
   @count += 1
   @last_sent = signal

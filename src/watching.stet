@@ -138,6 +138,16 @@ pub fn Watch.run(edit self) {
   claim before Monitor.reset(_, now) { last Clock.monotonic returned now }
   claim before Monitor.check_deadlines(_, now) { last Clock.monotonic returned now }
 
+  // The line gets a turn after every batch of checkpoints, and before every wait.
+  claim before Watch.hear_backlog {
+    after Watch.hear_backlog returned _ { robot.Line.pulse called }
+  }
+
+  claim before Watch.wait(_, now) {
+    last robot.Line.pulse(_, _, now) returned _
+      and after Watch.hear_backlog returned _ { robot.Line.pulse called }
+  }
+
   while tasks.yield_now() {
     invariant has_heard_each_read()
     invariant @monitor.latch is not :armed or is_reset_since_halt()
@@ -214,7 +224,12 @@ fn Watch.hear_backlog(edit self) -> Bool {
     last Udp.receive_now(_, read, _) returned :ok(_, _) and watch.datagram == read
   }
 
+  claim has_heard_each_read()
+  claim old @monitor.latch is :armed or @monitor.latch == old @monitor.latch
+
   for heard in 0..@max_backlog {
+    invariant has_heard_each_read()
+
     if heard > 0 and heard % batch_size == 0 {
       @check_losses()
       if @monitor.latch is not :armed { return false }
@@ -249,17 +264,25 @@ fn Watch.check_losses(edit self) {
   @dropped = dropped
 }
 
+fn Watch.wake_time(self, now: MonotonicTime) -> MonotonicTime {
+  // It's in time for the next pulse, and for any deadline or stop.
+  claim result <= @line.next_pulse
+  claim if @monitor.next_change(now) is some(change) { result <= change }
+
+  change = @monitor.next_change(now) else return @line.next_pulse
+  min(@line.next_pulse, change)
+}
+
 // Waits for a checkpoint or a command, or until there's something to send.
 fn Watch.wait(edit self, now: MonotonicTime) {
   claim before Watch.hear_datagram(watch) {
     last Udp.receive(_, read, _) returned :ok(_, _) and watch.datagram == read
   }
 
-  var until = @line.next_pulse
-  if @monitor.next_change(now) is some(change) { until = min(until, change) }
+  claim has_heard_each_read()
 
   @datagram.clear()
-  outcome = tasks.limit_waits(until - Clock.monotonic(), () => {
+  outcome = tasks.limit_waits(@wake_time(now) - Clock.monotonic(), () => {
     tasks.cancel_on_wake(
       has_mail,
       () => Udp.receive(@checkpoints, edit @datagram, max_datagram_bytes),
