@@ -4,6 +4,7 @@ import net
 import sim
 import sockets
 import tasks
+import time
 import server/scenarios {
   CommandResult, HostProcess, power_loss, run_command, set_disk_fault, start_command, wait,
   write_file,
@@ -289,6 +290,24 @@ fn start_pump(bench: Bench) -> HostProcess {
   watchdog
 }
 
+test "the plan's max_backlog is how many checkpoints in a row it takes to fall behind" {
+  max_backlog = each(3, 199, 201, 5000)
+  on_bench(() => {
+    write_file("plan.json", plan_with_backlog(max_backlog))
+    bench = Bench.new()
+    _ = start_pump(bench)
+    for (backlog, signal) in [(max_backlog - 1, "permit"), (max_backlog, "hold")] {
+      // The checkpoint that wakes the watchdog wasn't waiting, and so doesn't count.
+      Flood.start(backlog)
+      bench.send("pump tick")
+      wait(50ms)
+      expect bench.signals().ends_with(signal)
+    }
+
+    expect status().starts_with("hold: the watchdog fell {max_backlog} checkpoints behind")
+  })
+}
+
 test "any datagram is judged, whether it wakes the watchdog or is queued behind another" {
   datagram: Text = each("", " ", "\n", "\u{0}", "pump tick{" ".repeat(65_497)}x")
   is_queued = each(false, true)
@@ -431,6 +450,23 @@ test "each violation gets one record, which ends at its first cause and outlasts
     expect first.at("recent").item(10).at("checkpoint").text() == "track"
     expect second.at("cause").at("rule").text() == "overdue"
     expect second.at("recent").items().count() == 1
+  })
+}
+
+test "a record has as many checkpoints as the plan's history, and the violation's own time" {
+  (setting, size) = each((`"hold_ms"`, 50), (`"history": 3, "hold_ms"`, 3))
+  on_bench(() => {
+    write_file("plan.json", heartbeat_plan.replace(`"hold_ms"`, setting))
+    bench = Bench.new()
+    _ = start_pump(bench)
+    bench.play("pump", ["tick"], 10ms, 60)
+    sent_at = Clock.now()
+    bench.play("pump", ["tock", "tick"], 10ms, 1)
+
+    record = json.parse(saved_records()[0])
+    expect record.at("recent").items().count() == size
+    expect record.at("recent").item(size - 1).at("checkpoint").text() == "tock"
+    expect time.parse(record.at("time").text()) is some(at) and (at - sent_at).abs() < 1ms
   })
 }
 

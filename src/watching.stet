@@ -11,7 +11,7 @@ import ./control { Answer, Command }
 import ./histories { History }
 import ./messages
 import ./monitors { Monitor, Saving, Signal }
-import ./plans { Plan }
+import ./plans { Count, Plan }
 import ./records { Record }
 import ./robot
 
@@ -33,7 +33,7 @@ pub data SocketFailed {}
 
 pub type Watch {
   checkpoints: net.Socket,
-  max_backlog: Int,
+  max_backlog: Count,
   // The socket's count of dropped datagrams, as it was last read.
   dropped: u32 = 0,
   line: robot.Line,
@@ -44,6 +44,11 @@ pub type Watch {
   announced: (Signal, Saving)? = none,
   datagram: List<u8> = [],
 }
+  // The plan's settings stay as they are.
+  claim every method {
+    @max_backlog == old @max_backlog and @line.interval == old @line.interval
+  }
+
   // Only an operator's request can end a violation or replace its cause.
   claim every method except [answer, run] {
     if old @monitor.latch is not :armed { @monitor.latch == old @monitor.latch }
@@ -71,6 +76,9 @@ pub fn count_dropped(socket: net.Socket) -> u32? {
 }
 
 pub fn Watch.new(plan: Plan, take checkpoints: net.Socket, take to_robot: net.Socket) -> Watch {
+  claim result.max_backlog == plan.max_backlog and result.line.interval == plan.pulse_interval
+  claim result.monitor == Monitor.new(plan) and identical(result.history, History.new(plan))
+
   Watch {
     checkpoints,
     max_backlog: plan.max_backlog,
@@ -224,11 +232,17 @@ fn Watch.hear_backlog(edit self) -> Bool {
     last Udp.receive_now(_, read, _) returned :ok(_, _) and watch.datagram == read
   }
 
+  // It falls behind exactly when it finds `max_backlog` checkpoints in a row.
+  claim if succeeds {
+    Watch.hear_datagram.calls.size <= @max_backlog
+      and (Monitor.fall_behind called) == (Watch.hear_datagram.calls.size == @max_backlog)
+  }
+
   claim has_heard_each_read()
   claim old @monitor.latch is :armed or @monitor.latch == old @monitor.latch
 
   for heard in 0..@max_backlog {
-    invariant has_heard_each_read()
+    invariant has_heard_each_read() and Watch.hear_datagram.calls.size == heard
 
     if heard > 0 and heard % batch_size == 0 {
       @check_losses()
