@@ -167,6 +167,8 @@ pub fn Monitor.lose(edit self, checkpoints: Int, now: MonotonicTime) {
 }
 
 pub fn Monitor.note_saving(edit self, outcome: Saving) {
+  claim @saving == if @latch is :tripped(_) { outcome } else { :pending }
+
   if @latch is :tripped(_) { @saving = outcome }
 }
 

@@ -9,6 +9,8 @@ const retry_delay = 1s
 
 // Makes one attempt to save the record.
 pub fn save(record: Record, folder: Path) -> Saving {
+  claim if result is :saved(name) { Record.save(record, folder) returned name }
+
   name = cores.without_blocking(() => record.save(folder)) catch e {
     return match e {
       io.Error(reason) => :failed(reason.unquoted())

@@ -28,6 +28,8 @@ pub fn Record.text(self) -> Text { "{json.pretty(json.encode(self))}\n" }
 // Saves the record in a file that's named for its time, and returns that name. It's safe to repeat
 // after a failure, and doesn't make a second copy.
 pub fn Record.save(self, folder: Path) -> Text {
+  claim if succeeds { last save_if_free(_, text) returned true and text == @text() }
+
   text = @text()
   stem = "violation-{"{@time}".replace(":", "")}"
   var name = "{stem}.json", attempt = 1
@@ -43,6 +45,14 @@ pub fn Record.save(self, folder: Path) -> Text {
 
 // Returns false if the path holds something else.
 fn save_if_free(path: Path, text: Str) -> Bool {
+  // It's only true once the file has this text, and is synced.
+  claim if succeeds and result {
+    io.save_new(path, text.bytes) returned _
+      or (last io.read(path) returned found
+        and found == text.bytes
+        and io.sync_parent(path) returned _)
+  }
+
   io.save_new(path, text) catch io.Error { reason: :exists, .. } {
     if io.read(path) != text.bytes { return false }
     io.sync_parent(path)  // The earlier attempt may have failed just before this.

@@ -44,6 +44,11 @@ pub type Watch {
   announced: (Signal, Saving)? = none,
   datagram: List<u8> = [],
 }
+  // A record has the cause of the violation that's latched, and so the first since the reset.
+  claim if @record is some(record) {
+    @monitor.latch is :tripped(violation) and record.cause == violation.cause
+  }
+
   // The plan's settings stay as they are.
   claim every method {
     @max_backlog == old @max_backlog and @line.interval == old @line.interval
@@ -193,6 +198,7 @@ fn Watch.announce_change(edit self, now: MonotonicTime) {
 
 fn Watch.answer(edit self, request: Request, now: MonotonicTime, is_caught_up: Bool) -> Answer {
   claim before Monitor.reset(_, _) { request is :command(:reset) and is_caught_up }
+  claim before Monitor.note_saving(_, outcome) { request == :note_saving(outcome) }
   claim Monitor.reset returned _
     or (@monitor.latch == old @monitor.latch and @monitor.trackers == old @monitor.trackers)
 
@@ -214,6 +220,14 @@ fn Watch.answer(edit self, request: Request, now: MonotonicTime, is_caught_up: B
 
 // Hands a new violation over to be saved.
 fn Watch.queue_record(edit self) {
+  claim (@record is not none) == (@monitor.latch is :tripped(_))
+  claim Unsaved.handle.calls.size == if @record == old @record { 0 } else { 1 }
+  claim before Unsaved.handle(request) {
+    request is :put(record)
+      and old @monitor.latch is :tripped(violation)
+      and record.cause == violation.cause
+  }
+
   if @record is not none { return }
   :tripped(violation) = @monitor.latch else return
   record = Record.new(violation, @history, Clock.now() - (Clock.monotonic() - violation.at))
@@ -314,6 +328,7 @@ fn Watch.hear_datagram(edit self) {
   // While the latch is armed, any datagram at all goes to the monitor, once, with the time just
   // read.
   claim Monitor.hear.calls.size == if old @monitor.latch is :armed { 1 } else { 0 }
+  claim every Monitor.hear(monitor) returned _ { monitor == @monitor }
   claim before Monitor.hear(monitor, message, now) {
     monitor == old @monitor
       and message == messages.parse(old @datagram)
