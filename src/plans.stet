@@ -46,6 +46,17 @@ pub fn is_name(text: Str) -> Bool {
 
 // Unknown fields are refused, so that a misspelled limit can't go unnoticed.
 pub fn parse(source: [u8]) -> Plan {
+  // The plan is used just as it was written, and each name means one process.
+  claim if succeeds {
+    json.decode_strict<Plan>(source) returns written and result == written
+  }
+
+  claim if succeeds {
+    every j in 0..result.processes.size {
+      every i in 0..j { result.processes[i].name != result.processes[j].name }
+    }
+  }
+
   plan = json.decode_strict<Plan>(source) catch e { fail InvalidPlan { reason: "{e}" } }
   var names = Set<Text>()
   for process in plan.processes {

@@ -49,6 +49,37 @@ test "a plan needs processes with names of their own, and no unknown fields" {
   expect refusal(plan_of([])).ends_with("there are no processes to watch")
   expect refusal(plan_of([process, process])) == "arm is listed twice"
   expect refusal(plan_of([process]).replace("hold_ms", "hold")).contains("hold")
+
+  // An optional field that's misspelled would otherwise get its default.
+  misspelled = plan_of([process]).replace(`"hold_ms"`, `"max_backlg":5,"hold_ms"`)
+  expect refusal(misspelled).contains("max_backlg")
+}
+
+test "every process of a long plan is kept, in order" {
+  names = List.filled_by(100, n => "joint_{n}")
+  processes = names.map(name => arm([step("a", "a")]).replace("arm", name))
+  expect parse(plan_of(processes)).processes.map(process => process.name) == names
+}
+
+// Whether a walk of at most `length` steps leads from this checkpoint to the start.
+fn leads_to_start(steps: [(Str, Str)], checkpoint: Str, length: Int) -> Bool {
+  length > 0 and steps.any(((from, to)) => {
+    from == checkpoint and (to == "a" or leads_to_start(steps, to, length - 1))
+  })
+}
+
+test "of all the paths among three checkpoints, just those that can be kept to are accepted" {
+  names: [Str; 3] = ["a", "b", "c"]
+  for chosen in 0..512 {
+    var steps = List<(Str, Str)>()
+    for bit in 0..9 {
+      if ((chosen >> bit) & 1) == 1 { steps.push((names[bit / 3], names[bit % 3])) }
+    }
+
+    has_dead_end = steps.any(((_, to)) => not steps.any(((from, _)) => from == to))
+    is_accepted = refusal_of_steps(steps.map(((from, to)) => step(from, to))) == "accepted"
+    expect is_accepted == (leads_to_start(steps, "a", 3) and not has_dead_end)
+  }
 }
 
 test "a damaged plan is read or refused, without a panic" (position: u16, new_byte: u8?) {
