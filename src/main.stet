@@ -25,6 +25,8 @@ claim never uses files except [
 claim never uses Udp except [Udp.listen, Udp.connect, Udp.receive, Udp.receive_now, robot.Line.send]
 claim never uses robot.Line.send except [robot.Line.pulse, robot.Line.finish]
 claim never uses monitors.Monitor.reset except [watching.Watch.answer]
+claim never uses watching.ask except [service.serve_operators, service.save_records]
+claim never uses watching.Inbox except [watching.ask, watching.Watch.run]
 claim never uses monitors.Monitor.note_saving except [watching.Watch.answer]
 claim never uses monitors.Monitor.new except [watching.Watch.new]
 claim never uses robot.Line.pulse except [watching.Watch.run]

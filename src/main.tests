@@ -388,6 +388,20 @@ test "nothing is permitted unless dropped checkpoints can be counted" {
   })
 }
 
+test "neither time nor good behavior nor a datagram ends a stop" {
+  on_bench(() => {
+    write_file("plan.json", heartbeat_plan.replace(`"pulse_ms": 20`, `"pulse_ms": 3600000`))
+    bench = Bench.new()
+    _ = start_pump(bench)
+    bench.send("pump tock")
+    wait(48h)
+    for message in ["reset", `"reset"`] { bench.send(message) }
+    bench.play("pump", ["tick"], 100ms, 5)
+    expect bench.signals() == "hold stop"
+    expect status().starts_with("stop: pump went from tick to tock")
+  })
+}
+
 test "a restart is no way around the reset" {
   on_bench(() => {
     bench = Bench.new()

@@ -1,4 +1,5 @@
 // Runs the watchdog's tasks side by side, and winds them up in order.
+import json
 import net
 import queue
 import tasks
@@ -29,7 +30,7 @@ pub fn run(plan: Plan, take endpoints: Endpoints, folder: Path) {
         watch.run() catch watching.SocketFailed(_) {}
         watch.finish()
       },
-      () => control.serve(operators, command => watching.ask(:command(command))),
+      () => serve_operators(operators),
       () => save_records(folder),
       () => announcements.print_all(),
     )
@@ -40,7 +41,21 @@ pub fn run(plan: Plan, take endpoints: Endpoints, folder: Path) {
   if not tasks.is_canceled() { fail Failure.socket_failed }
 }
 
+fn serve_operators(listener: net.Conn) {
+  // It only passes on a command that was read from the operator's socket.
+  claim before watching.ask(request) {
+    any json.decode<control.Command> returned command { request == :command(command) }
+  }
+
+  control.serve(listener, command => watching.ask(:command(command)))
+}
+
 fn save_records(folder: Path) {
+  // It only passes on how an attempt to save went, and gives no command.
+  claim before watching.ask(request) {
+    request is :note_saving(outcome) and last recorder.save returned outcome
+  }
+
   while queue.pop(watching.unsaved) is :ok(record) {
     recorder.keep_trying(record, folder, outcome => {
       // This only fails at a shutdown, which then sees to the record itself.

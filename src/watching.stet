@@ -151,6 +151,10 @@ pub fn Watch.run(edit self) {
   claim before Monitor.reset(_, now) { last Clock.monotonic returned now }
   claim before Monitor.check_deadlines(_, now) { last Clock.monotonic returned now }
 
+  claim before Watch.answer(_, request) {
+    last Inbox.try_receive returned some((_, asked)) and asked == request
+  }
+
   // The line gets a turn after every batch of checkpoints, and before every wait.
   claim before Watch.hear_backlog {
     after Watch.hear_backlog returned _ { robot.Line.pulse called }
@@ -170,6 +174,8 @@ pub fn Watch.run(edit self) {
     now = Clock.monotonic()
     @monitor.check_deadlines(now)
     while Inbox.try_receive() is some((ticket, request)) {
+      // A reset may arm the latch here, but only if the socket was drained above.
+      invariant if is_caught_up { is_socket_drained() } else { @monitor.latch is not :armed }
       invariant @monitor.latch is not :armed or is_reset_since_halt()
 
       Inbox.reply(ticket, @answer(request, now, is_caught_up))
@@ -239,7 +245,7 @@ fn Watch.queue_record(edit self) {
 fn Watch.hear_backlog(edit self) -> Bool {
   // The permit is never left standing while a checkpoint is unread.
   claim if succeeds {
-    @monitor.latch is not :armed or last Udp.receive_now returned :empty
+    if result { last Udp.receive_now returned :empty } else { @monitor.latch is not :armed }
   }
 
   claim before Watch.hear_datagram(watch) {
