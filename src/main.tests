@@ -113,6 +113,12 @@ fn start_watchdog() -> HostProcess {
   watchdog
 }
 
+fn pause(watchdog: HostProcess, length: Duration) {
+  watchdog.signal(:stop)
+  wait(length)
+  watchdog.signal(:cont)
+}
+
 // Like `pulses`, but gives just the signals, each once for as long as it lasted.
 fn Bench.signals(self) -> Text {
   var signals = @pulses().map(pulse => copy pulse.cut(' ').0)
@@ -120,12 +126,12 @@ fn Bench.signals(self) -> Text {
   signals.join(" ")
 }
 
-// Plays a process, which sends these checkpoints in turn with a pause after each.
-fn Bench.play(self, process: Str, checkpoints: [Str], pause: Duration, cycles: Int) {
+// Plays a process, which sends these checkpoints in turn with a gap after each.
+fn Bench.play(self, process: Str, checkpoints: [Str], gap: Duration, cycles: Int) {
   for _ in 0..cycles {
     for checkpoint in checkpoints {
       @send("{process} {checkpoint}")
-      wait(pause)
+      wait(gap)
     }
   }
 }
@@ -204,6 +210,23 @@ test "every signal is repeated at the plan's interval, and the pulses are number
         expect bench.pulses() == ["{signal.name} {count}\n"]
       }
     }
+  })
+}
+
+test "a late pulse doesn't shift the rhythm, and missed ones aren't made up for" {
+  on_bench(() => {
+    bench = Bench.new()
+    watchdog = start_watchdog()
+    expect bench.pulses() == ["stop 1\n"]
+
+    // That was about 8 ms ago. The next is held up until 28 ms, and the third still comes at 40 ms.
+    pause(watchdog, 20ms)
+    wait(15ms)
+    expect bench.pulses() == ["stop 2\n", "stop 3\n"]
+
+    pause(watchdog, 1s)
+    wait(19ms)
+    expect bench.pulses() == ["stop 4\n"]
   })
 }
 
@@ -474,6 +497,7 @@ test "a record has as many checkpoints as the plan's history, and the violation'
     bench = Bench.new()
     _ = start_pump(bench)
     bench.play("pump", ["tick"], 10ms, 60)
+    expect reset() == refused("there's no violation to reset")
     sent_at = Clock.now()
     bench.play("pump", ["tock", "tick"], 10ms, 1)
 
@@ -520,6 +544,35 @@ test "a shutdown saves the record that's outstanding, or else prints it" {
     } else {
       expect watchdog.wait_for_exit(5s) == 1 and watchdog.stderr().contains("out_of_order")
     }
+  })
+}
+
+test "a record that can't be saved is tried again each second" {
+  on_bench(() => {
+    bench = Bench.new()
+    _ = start_permitted(bench)
+    set_disk_fault(:full)
+    bench.send("arm move")
+    wait(4500ms)
+    set_disk_fault(:ok)
+    wait(400ms)
+    expect saved_records().is_empty() and status().contains("(not saved: ")
+    wait(200ms)
+    expect saved_records().size == 1
+  })
+}
+
+test "a shutdown gives a hung disk three seconds" {
+  on_bench(() => {
+    bench = Bench.new()
+    watchdog = start_permitted(bench)
+    set_disk_fault(:stalled("bench"))
+    bench.send("arm move")
+    wait(10ms)
+    watchdog.signal(:term)
+    wait(2900ms)
+    set_disk_fault(:ok)
+    expect watchdog.wait_for_exit(5s) == 0 and saved_records().size == 1
   })
 }
 

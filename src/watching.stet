@@ -190,6 +190,9 @@ pub fn Watch.run(edit self) {
 
 // Stops the robot, and returns any record that isn't known to be saved.
 pub fn Watch.finish(edit self) -> Record? {
+  claim robot.Line.finish called
+  claim (result is not none) == (@monitor.latch is :tripped(_) and @monitor.saving is not :saved(_))
+
   @line.finish()
   @queue_record()
   if @monitor.saving is :saved(_) { none } else { @record }
