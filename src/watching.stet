@@ -106,6 +106,17 @@ spec fn is_socket_drained() -> Bool {
     and (after Udp.receive returned _ { Udp.receive_now called })
 }
 
+// Each violation that the monitor has found, and each loss, has been followed by a reset.
+spec fn is_reset_since_violation() -> Bool {
+  (after Monitor.hear(monitor) returned _ { monitor.latch is :armed or Monitor.reset returned _ })
+    and (after Monitor.check_deadlines(monitor) returned _ {
+      monitor.latch is :armed or Monitor.reset returned _
+    })
+    and (after Monitor.fall_behind returned _ { Monitor.reset returned _ })
+    and (after Monitor.lose returned _ { Monitor.reset returned _ })
+}
+
+// There has been a reset, and no hold or stop has been sent since.
 spec fn is_reset_since_halt() -> Bool {
   Monitor.reset returned _ and after robot.Line.send(_, signal) returned _ {
     signal is :standby | :permit or Monitor.reset returned _
@@ -138,6 +149,9 @@ pub fn Watch.run(edit self) {
     monitor.latch is not :armed or is_socket_drained()
   }
 
+  // No permit is sent after a violation until a reset.
+  claim before robot.Line.send(_, signal) { signal is not :permit or is_reset_since_violation() }
+
   // What the robot sees: no permit before the first reset, or after a hold or stop until the next.
   claim before robot.Line.send(_, signal) { signal is not :permit or is_reset_since_halt() }
 
@@ -167,6 +181,7 @@ pub fn Watch.run(edit self) {
 
   while tasks.yield_now() {
     invariant has_heard_each_read()
+    invariant @monitor.latch is not :armed or is_reset_since_violation()
     invariant @monitor.latch is not :armed or is_reset_since_halt()
 
     is_caught_up = @hear_backlog()
@@ -176,6 +191,7 @@ pub fn Watch.run(edit self) {
     while Inbox.try_receive() is some((ticket, request)) {
       // A reset may arm the latch here, but only if the socket was drained above.
       invariant if is_caught_up { is_socket_drained() } else { @monitor.latch is not :armed }
+      invariant @monitor.latch is not :armed or is_reset_since_violation()
       invariant @monitor.latch is not :armed or is_reset_since_halt()
 
       Inbox.reply(ticket, @answer(request, now, is_caught_up))
@@ -263,9 +279,11 @@ fn Watch.hear_backlog(edit self) -> Bool {
 
   claim has_heard_each_read()
   claim old @monitor.latch is :armed or @monitor.latch == old @monitor.latch
+  claim @monitor.latch is not :armed or is_reset_since_violation()
 
   for heard in 0..@max_backlog {
     invariant has_heard_each_read() and Watch.hear_datagram.calls.size == heard
+    invariant @monitor.latch is not :armed or is_reset_since_violation()
 
     if heard > 0 and heard % batch_size == 0 {
       @check_losses()
@@ -317,6 +335,8 @@ fn Watch.wait(edit self, now: MonotonicTime) {
   }
 
   claim has_heard_each_read()
+  claim every Monitor.hear(monitor) returned _ { monitor == @monitor }
+  claim old @monitor.latch is :armed or @monitor.latch == old @monitor.latch
 
   @datagram.clear()
   outcome = tasks.limit_waits(@wake_time(now) - Clock.monotonic(), () => {
