@@ -27,9 +27,12 @@ claim never uses robot.Line.send except [robot.Line.pulse, robot.Line.finish]
 claim never uses monitors.Monitor.reset except [watching.Watch.answer]
 claim never uses watching.ask except [service.serve_operators, service.save_records]
 claim never uses watching.Inbox except [watching.ask, watching.Watch.run]
+
+// There's no way around the watch's own claims.
 claim never uses monitors.Monitor.note_saving except [watching.Watch.answer]
 claim never uses monitors.Monitor.new except [watching.Watch.new]
 claim never uses robot.Line.pulse except [watching.Watch.run]
+claim never uses Datagrams.get_option except [open_endpoints, watching.Watch.check_losses]
 
 // How long a shutdown may take.
 const grace = service.last_save_time + 5s
