@@ -24,10 +24,10 @@
    completes a clean cycle. Restarting the watchdog is no way around that.
 2. A checkpoint off the legal path never extends a deadline.
 3. The first recorded cause is never overwritten, in memory or on disk.
-4. Every checkpoint that is early, late, out of order or missing is a violation, and software that
-   keeps to its plan is never stopped, as long as the watchdog keeps up.
+4. Every checkpoint that is early, late, out of order, missing or dropped by the watchdog's socket is
+   a violation, and software that keeps to its plan is never stopped, as long as the watchdog keeps up.
 5. A violation holds the robot at once and stops it after the hold time, whatever the disk, the
-   terminal or an operator is doing.
+   terminal, an operator or a flood of checkpoints is doing.
 
 ## Other rules that a user would notice
 - After a reset, a process's first checkpoint may be any in its plan, and it's judged from there on.
@@ -41,6 +41,8 @@
   judged, so one of them may get the blame, even if it's only out of order because of the gap.
 - A plan is refused if it has an unknown field, a repeated process or step, a checkpoint that no step
   leaves, or a start that's on no cycle. A name is one word of visible ASCII characters.
+- No `permit` is sent while checkpoints are waiting to be read, so a long backlog leaves a gap in
+  the pulses. After a violation, at most 200 more are read before the `hold` is sent.
 - A reset is refused while checkpoints are arriving faster than they can be read.
 - A record that can't be saved is tried again each second, and the status says why it failed. At a
   shutdown it gets 3 s more, and is then printed to standard error, with exit code 1.
