@@ -425,6 +425,23 @@ test "neither time nor good behavior nor a datagram ends a stop" {
   })
 }
 
+test "a reset that's waiting as the hold ends doesn't take the place of the stop" {
+  on_bench(() => {
+    bench = Bench.new()
+    watchdog = start_permitted(bench)
+    bench.send("arm move")
+    wait(100ms)
+
+    watchdog.signal(:stop)
+    operator = start_command("reset --folder bench")
+    wait(1s)
+    watchdog.signal(:cont)
+    expect operator.wait_for_exit(1s) is not none
+    wait(100ms)
+    expect bench.signals().starts_with("hold stop")
+  })
+}
+
 test "a restart is no way around the reset" {
   on_bench(() => {
     bench = Bench.new()
