@@ -144,6 +144,11 @@ pub fn Watch.run(edit self) {
   // Nothing from before a reset is left unread, where it could count toward the clean cycle.
   claim before Monitor.reset { is_socket_drained() }
 
+  // No violation is cleared until the robot has been told to stop.
+  claim before Monitor.reset(monitor) {
+    monitor.latch is :armed or last robot.Line.send(_, :stop) returned _
+  }
+
   // The permit is never left standing over a checkpoint that's unread or lost.
   claim before robot.Line.pulse(_, monitor, _) {
     monitor.latch is not :armed or is_socket_drained()
