@@ -8,7 +8,7 @@ pub type Line {
   socket: net.Socket,
   pub readonly interval: Duration,
   count: Int = 0,
-  last_sent: Signal? = none,
+  pub readonly last_sent: Signal? = none,
   pub readonly next_pulse: MonotonicTime = MonotonicTime.distant_past(),
 }
   claim every method { @interval == old @interval }
@@ -20,6 +20,8 @@ pub fn Line.pulse(edit self, monitor: Monitor, now: MonotonicTime) {
   claim before Line.send(_, sent) { sent == monitor.signal(now) }
   claim every Line.send(_, sent) returned _ { sent == monitor.signal(now) }
   claim @last_sent == monitor.signal(now)
+  claim (last Line.send(_, sent) returned _ and @last_sent == sent)
+    or (Line.send never called and @last_sent == old @last_sent)
 
   // Whatever the signal is, the next pulse is due within one interval of this one.
   claim if monitor.signal(now) != old @last_sent or now >= old @next_pulse {

@@ -10,7 +10,7 @@ import ./announcements
 import ./control { Answer, Command }
 import ./histories { History }
 import ./messages
-import ./monitors { Monitor, Saving, Signal }
+import ./monitors { Monitor, Refusal, Saving, Signal }
 import ./plans { Count, Plan }
 import ./records { Record }
 import ./robot
@@ -130,7 +130,7 @@ spec fn can_hold_any_datagram(buffer: [u8], max_bytes: Int) -> Bool {
 
 // Runs until it's canceled. Call `finish` afterward, even if this fails.
 pub fn Watch.run(edit self) {
-  proved require @monitor.latch is :never_reset
+  proved require @monitor.latch is :never_reset and @line.last_sent is none
 
   // Each datagram that's read is heard exactly once, before the next read and the next pulse.
   claim before Udp.receive_now { has_heard_each_read() }
@@ -186,6 +186,7 @@ pub fn Watch.run(edit self) {
 
   while tasks.yield_now() {
     invariant has_heard_each_read()
+    invariant @line.last_sent != :stop or last robot.Line.send(_, :stop) returned _
     invariant @monitor.latch is not :armed or is_reset_since_violation()
     invariant @monitor.latch is not :armed or is_reset_since_halt()
 
@@ -237,6 +238,9 @@ fn Watch.answer(edit self, request: Request, now: MonotonicTime, is_caught_up: B
     // Checkpoints from before the reset mustn't count toward a clean cycle.
     :command(:reset) if not is_caught_up =>
       return Answer.refusal("checkpoints are arriving faster than they can be read")
+    // The monitor's signal turns to `stop` a moment before the robot is told.
+    :command(:reset) if @monitor.latch is not :armed and @line.last_sent != :stop =>
+      return Answer.refusal(Refusal.still_holding.reason)
     :command(:reset) => {
       @monitor.reset(now) catch refusal { return Answer.refusal(refusal.reason) }
       @history.clear()
