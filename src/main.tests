@@ -442,6 +442,19 @@ test "a reset that's waiting as the hold ends doesn't take the place of the stop
   })
 }
 
+test "a reset that got no answer isn't carried out when the watchdog comes back" {
+  on_bench(() => {
+    watchdog = start_watchdog()
+    watchdog.signal(:stop)
+    expect reset().exit_code == 2
+
+    wait(1h)
+    watchdog.signal(:cont)
+    wait(100ms)
+    expect status() == "stop: waiting for the first reset\n"
+  })
+}
+
 test "a restart is no way around the reset" {
   on_bench(() => {
     bench = Bench.new()
