@@ -455,6 +455,27 @@ test "a reset that got no answer isn't carried out when the watchdog comes back"
   })
 }
 
+test "wherever the watchdog is held up, a reset takes effect while its command waits, or never" {
+  (head_start, length) = (100us * each(0..15), each(4900ms, 5100ms, 1h))
+  on_bench(() => {
+    bench = Bench.new()
+    watchdog = start_watchdog()
+    operator = start_command("reset --folder bench")
+    wait(head_start)
+    watchdog.signal(:stop)
+    wait(length)
+    (has_ended, signals_by_then) = (operator.exit_code() is not none, bench.signals())
+    watchdog.signal(:cont)
+    wait(200ms)
+
+    if has_ended {
+      expect bench.signals() == signals_by_then.words().last()
+    } else {
+      expect operator.exit_code() == 0 and bench.signals().ends_with("standby")
+    }
+  })
+}
+
 test "a restart is no way around the reset" {
   on_bench(() => {
     bench = Bench.new()
