@@ -43,6 +43,8 @@
   leaves, or a start that's on no cycle. A name is one word of visible ASCII characters.
 - No `permit` is sent while checkpoints are waiting to be read, so a long backlog leaves a gap in
   the pulses. After a violation, at most 200 more are read before the `hold` is sent.
+- An operator's command waits 5 s for its answer, and a reset that hasn't been taken up by then
+  never is. That goes by the wall clock. After "no answer", `status` tells whether it was taken up.
 - A reset is refused while checkpoints are arriving faster than they can be read.
 - A record that can't be saved is tried again each second, and the status says why it failed. At a
   shutdown it gets 3 s more, and is then printed to standard error, with exit code 1.

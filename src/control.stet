@@ -7,7 +7,9 @@ import streams
 import system
 import tasks
 
-pub type Command = status | reset
+// A command can wait in the socket for any length of time, so a reset says when its operator will
+// give up on it. Both ends are on one machine, and read the same clock.
+pub type Command = status | reset(expires: Moment)
 pub data Answer { text: Text, is_refusal: Bool = false }
 
 pub Command is Json
@@ -15,6 +17,8 @@ pub Answer is Json
 
 const max_command_bytes = 100
 const time_limit = 5s
+
+pub fn Command.new_reset() -> Command { :reset(Clock.now() + time_limit) }
 
 pub fn Answer.refusal(reason: Str) -> Answer { Answer { text: reason, is_refusal: true } }
 

@@ -147,7 +147,7 @@ fn main() -> u8 {
       :run(plan, run_options) =>
         sockets.until_signal([:int, :term, :hup], grace, () => run(plan, run_options)).0
       :status(operator) => operate(operator, :status)
-      :reset(operator) => operate(operator, :reset)
+      :reset(operator) => operate(operator, control.Command.new_reset())
     }
   } catch CannotStart(e) {
     report(2, e.reason)

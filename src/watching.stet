@@ -228,20 +228,28 @@ fn Watch.announce_change(edit self, now: MonotonicTime) {
 }
 
 fn Watch.answer(edit self, request: Request, now: MonotonicTime, is_caught_up: Bool) -> Answer {
-  claim before Monitor.reset(_, _) { request is :command(:reset) and is_caught_up }
+  claim before Monitor.reset(_, _) {
+    request is :command(:reset(expires))
+      and is_caught_up
+      and last Clock.now returned time
+      and time < expires
+  }
+
   claim before Monitor.note_saving(_, outcome) { request == :note_saving(outcome) }
   claim Monitor.reset returned _
     or (@monitor.latch == old @monitor.latch and @monitor.trackers == old @monitor.trackers)
 
   match request {
     :command(:status) => {}
+    :command(:reset(expires)) if Clock.now() >= expires =>
+      return Answer.refusal("the reset took too long to arrive")
     // Checkpoints from before the reset mustn't count toward a clean cycle.
-    :command(:reset) if not is_caught_up =>
+    :command(:reset(_)) if not is_caught_up =>
       return Answer.refusal("checkpoints are arriving faster than they can be read")
     // The monitor's signal turns to `stop` a moment before the robot is told.
-    :command(:reset) if @monitor.latch is not :armed and @line.last_sent != :stop =>
+    :command(:reset(_)) if @monitor.latch is not :armed and @line.last_sent != :stop =>
       return Answer.refusal(Refusal.still_holding.reason)
-    :command(:reset) => {
+    :command(:reset(_)) => {
       @monitor.reset(now) catch refusal { return Answer.refusal(refusal.reason) }
       @history.clear()
       @record = none
