@@ -1,0 +1,85 @@
+#!/usr/bin/env python3
+"""Has strace hang the calls that the built watchdog, $PROGRAM, makes to a disk. A simulated disk
+only holds up the task that calls it, while a real one can hold up that task's whole thread.
+
+A call hangs for longer than this script will wait, so a busy machine can't change the outcome.
+"""
+import contextlib
+import itertools
+import json
+import os
+import shutil
+import signal
+import socket
+import subprocess
+import sys
+import time
+
+PROGRAM = os.environ["PROGRAM"]
+PORTS = itertools.count(int(os.environ["PORT"]))
+ARM = {"name": "arm", "start": "a", "steps": [{"from": "a", "to": "a", "min_ms": 0, "max_ms": 60000}]}
+
+if not shutil.which("strace") or subprocess.run(["strace", "-o", os.devnull, "true"]).returncode:
+    with open(os.environ["SKIP_FILE"], "w") as file:
+        file.write("strace can't be used here")
+    sys.exit()
+
+with open("plan.json", "w") as file:
+    json.dump({"pulse_ms": 20, "hold_ms": 1000, "processes": [ARM]}, file)
+
+
+class Bench:
+    def __init__(self, folder, port, robot):
+        self.folder, self.port, self.robot = folder, port, robot
+
+    def wait_for(self, wanted):
+        give_up = time.monotonic() + 20
+        while self.robot.recv(100).split()[0] != wanted:
+            assert time.monotonic() < give_up, f"no {wanted}"
+
+    def operate(self, command):
+        arguments = [PROGRAM, command, "--folder", self.folder]
+        return subprocess.run(arguments, capture_output=True, text=True, check=True).stdout
+
+    def play_violation(self):
+        self.wait_for(b"stop")
+        self.operate("reset")
+        for message, answer in [(b"arm a", b"standby"), (b"arm a", b"permit"), (b"arm b", b"hold")]:
+            self.robot.sendto(message, ("127.0.0.1", self.port))
+            self.wait_for(answer)
+        self.wait_for(b"stop")
+
+
+@contextlib.contextmanager
+def traced_watchdog(folder, *strace_options):
+    """Runs a watchdog whose output goes to FOLDER.out, and its errors to FOLDER.err."""
+    port = next(PORTS)
+    robot = socket.socket(socket.AF_INET, socket.SOCK_DGRAM)
+    robot.bind(("127.0.0.1", 0))
+    robot.settimeout(20)
+    with open(f"{folder}.out", "w") as output, open(f"{folder}.err", "w") as errors:
+        strace = subprocess.Popen(
+            ["strace", "-f", "-o", f"{folder}.trace", *strace_options,
+             PROGRAM, "run", "plan.json", "--folder", folder, "--listen", f"127.0.0.1:{port}",
+             "--robot", f"127.0.0.1:{robot.getsockname()[1]}"],
+            stdout=output, stderr=errors, start_new_session=True,
+        )
+    try:
+        yield Bench(folder, port, robot)
+    finally:
+        os.killpg(strace.pid, signal.SIGKILL)
+        strace.wait()
+
+
+def hang(calls, path):
+    return "-P", os.path.abspath(path), "-e", f"inject=/{calls}:delay_enter=100s"
+
+
+# The disk hangs as the record is given its name.
+with traced_watchdog("naming", *hang("^(rename|link)", "naming")) as bench:
+    bench.play_violation()
+    assert bench.operate("status").endswith("(not saved yet)\n")
+
+# The output goes to a file on a disk that has hung.
+with traced_watchdog("printing", *hang("write", "printing.out")) as bench:
+    bench.play_violation()
