@@ -8,6 +8,7 @@ import contextlib
 import itertools
 import json
 import os
+import re
 import shutil
 import signal
 import socket
@@ -74,6 +75,22 @@ def traced_watchdog(folder, *strace_options):
 def hang(calls, path):
     return "-P", os.path.abspath(path), "-e", f"inject=/{calls}:delay_enter=100s"
 
+
+# Any call to a disk can hang, so the thread that sends the pulses mustn't make one between them.
+with traced_watchdog("healthy", "-y", "-s", "200") as bench:
+    bench.play_violation()
+    while "(saved in" not in bench.operate("status"):
+        bench.wait_for(b"stop")
+    bench.operate("reset")
+    bench.wait_for(b"standby")
+
+calls = [line.split(maxsplit=1) for line in open("healthy.trace")]
+pulses = [n for n, (_, call) in enumerate(calls) if re.search(r'"(standby|permit|hold|stop) \d', call)]
+[pulsing_thread] = {calls[n][0] for n in pulses}
+to_disk = [(thread, call) for thread, call in calls[pulses[0]:pulses[-1]] if "healthy" in call]
+assert to_disk, "the trace doesn't show the record or the output"
+blocking = [call for thread, call in to_disk if thread == pulsing_thread]
+assert not blocking, "".join(["the thread that pulses made these calls:\n", *blocking])
 
 # The disk hangs as the record is given its name.
 with traced_watchdog("naming", *hang("^(rename|link)", "naming")) as bench:
