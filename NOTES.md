@@ -49,4 +49,6 @@
 - A record that can't be saved is tried again each second, and the status says why it failed. At a
   shutdown it gets 3 s more, and is then printed to standard error, with exit code 1.
 - SIGINT, SIGTERM and SIGHUP send `stop` at once, with no hold, and end the run with exit code 0.
+  It's 101 if a line of output was left half written. If a hung disk won't let go, the signal itself
+  ends the run after 8 s.
 - Only one watchdog can use a folder at a time.

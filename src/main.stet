@@ -5,11 +5,15 @@ import net
 import settings
 import sockets
 import system
+import server/mailbox
+import ./announcements { Unprinted }
 import ./control
 import ./monitors
 import ./plans { Plan }
+import ./recorder { Writer }
 import ./robot
 import ./service
+import ./threads
 import ./watching
 
 // No file is ever replaced or removed, so no record is.
@@ -32,6 +36,7 @@ claim never uses watching.Inbox except [watching.ask, watching.Watch.run]
 claim never uses monitors.Monitor.note_saving except [watching.Watch.answer]
 claim never uses monitors.Monitor.new except [watching.Watch.new]
 claim never uses robot.Line.pulse except [watching.Watch.run]
+claim never uses recorder.Writer except [recorder.serve, recorder.save]
 claim never uses Datagrams.get_option except [open_endpoints, watching.Watch.check_losses]
 
 // How long a shutdown may take.
@@ -111,8 +116,21 @@ fn open_endpoints(options: Run) -> service.Endpoints {
 
 fn run(file: cli.File, options: Run) -> u8 {
   plan = read_plan(file)
-  _lock = claim_folder(options.folder.path())
-  service.run(plan, open_endpoints(options), options.folder.path()) catch service.Failure(failure) {
+  folder = options.folder.path()
+  _lock = claim_folder(folder)
+  with Writer = mailbox.new(), Unprinted = announcements.new_queue() {
+    threads.run_with_helpers(
+      () => recorder.serve(folder),
+      () => announcements.print_all(),
+      () => watch(plan, options),
+    )
+  }
+}
+
+// This reports its own failures, since a helper that's stuck on a disk may never let `run` return.
+fn watch(plan: Plan, options: Run) -> u8 {
+  endpoints = open_endpoints(options) catch e { return report(2, e.reason) }
+  service.run(plan, endpoints) catch service.Failure(failure) {
     return match failure {
       :socket_failed => report(1, "a socket failed")
       :record_lost(record, reason) => {

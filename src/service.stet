@@ -4,7 +4,6 @@ import net
 import queue
 import tasks
 import server/mailbox
-import ./announcements { Unprinted }
 import ./control
 import ./plans { Plan }
 import ./recorder
@@ -19,22 +18,23 @@ pub data Endpoints { checkpoints: net.Socket, robot: net.Socket, operators: net.
 pub type Failure = socket_failed | record_lost(Record, reason: Text)
 
 // Runs until it's canceled.
-pub fn run(plan: Plan, take endpoints: Endpoints, folder: Path) {
+pub fn run(plan: Plan, take endpoints: Endpoints) {
+  // This is the thread that pulses, so it leaves disks and terminals to the others.
+  claim never uses files
+  claim never uses Stdout
+
   Endpoints { checkpoints, robot, operators } = take endpoints
   var watch = Watch.new(plan, checkpoints, robot)
-  with Inbox = mailbox.new(),
-      Unsaved = queue.Queue<Record>.new(1),
-      Unprinted = announcements.new_queue() {
-    (unsaved, _, _, _) = tasks.race(
+  with Inbox = mailbox.new(), Unsaved = queue.Queue<Record>.new(1) {
+    (unsaved, _, _) = tasks.race(
       () => {
         watch.run() catch watching.SocketFailed(_) {}
         watch.finish()
       },
       () => serve_operators(operators),
-      () => save_records(folder),
-      () => announcements.print_all(),
+      () => save_records(),
     )
-    if unsaved is some(record) { save_last(record, folder) }
+    if unsaved is some(record) { save_last(record) }
   }
 
   // Without a cancel, the race only ends if the socket for checkpoints or operators has failed.
@@ -50,22 +50,22 @@ fn serve_operators(listener: net.Conn) {
   control.serve(listener, command => watching.ask(:command(command)))
 }
 
-fn save_records(folder: Path) {
+fn save_records() {
   // It only passes on how an attempt to save went, and gives no command.
   claim before watching.ask(request) {
     request is :note_saving(outcome) and last recorder.save returned outcome
   }
 
   while queue.pop(watching.unsaved) is :ok(record) {
-    recorder.keep_trying(record, folder, outcome => {
+    recorder.keep_trying(record, outcome => {
       // This only fails at a shutdown, which then sees to the record itself.
       _ = watching.ask(:note_saving(outcome)) catch _ { return }
     })
   }
 }
 
-fn save_last(record: Record, folder: Path) {
-  if tasks.uncanceled(last_save_time, () => recorder.save(record, folder)) is :failed(reason) {
+fn save_last(record: Record) {
+  if tasks.uncanceled(last_save_time, () => recorder.save(record)) is :failed(reason) {
     fail Failure.record_lost(record, reason)
   }
 }

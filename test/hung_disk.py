@@ -29,14 +29,19 @@ with open("plan.json", "w") as file:
     json.dump({"pulse_ms": 20, "hold_ms": 1000, "processes": [ARM]}, file)
 
 
+def wait_until(condition):
+    give_up = time.monotonic() + 20
+    while not condition():
+        assert time.monotonic() < give_up, "it never happened"
+        time.sleep(0.001)
+
+
 class Bench:
-    def __init__(self, folder, port, robot):
-        self.folder, self.port, self.robot = folder, port, robot
+    def __init__(self, folder, port, robot, group):
+        self.folder, self.port, self.robot, self.group = folder, port, robot, group
 
     def wait_for(self, wanted):
-        give_up = time.monotonic() + 20
-        while self.robot.recv(100).split()[0] != wanted:
-            assert time.monotonic() < give_up, f"no {wanted}"
+        wait_until(lambda: self.robot.recv(100).split()[0] == wanted)
 
     def operate(self, command):
         arguments = [PROGRAM, command, "--folder", self.folder]
@@ -66,7 +71,7 @@ def traced_watchdog(folder, *strace_options):
             stdout=output, stderr=errors, start_new_session=True,
         )
     try:
-        yield Bench(folder, port, robot)
+        yield Bench(folder, port, robot, strace.pid)
     finally:
         os.killpg(strace.pid, signal.SIGKILL)
         strace.wait()
@@ -79,8 +84,7 @@ def hang(calls, path):
 # Any call to a disk can hang, so the thread that sends the pulses mustn't make one between them.
 with traced_watchdog("healthy", "-y", "-s", "200") as bench:
     bench.play_violation()
-    while "(saved in" not in bench.operate("status"):
-        bench.wait_for(b"stop")
+    wait_until(lambda: "(saved in" in bench.operate("status"))
     bench.operate("reset")
     bench.wait_for(b"standby")
 
@@ -97,6 +101,11 @@ with traced_watchdog("naming", *hang("^(rename|link)", "naming")) as bench:
     bench.play_violation()
     assert bench.operate("status").endswith("(not saved yet)\n")
 
+    # A shutdown still prints the record. strace ignores this signal.
+    os.killpg(bench.group, signal.SIGTERM)
+    wait_until(lambda: "out_of_order" in open("naming.err").read())
+
 # The output goes to a file on a disk that has hung.
 with traced_watchdog("printing", *hang("write", "printing.out")) as bench:
     bench.play_violation()
+    wait_until(lambda: "(saved in" in bench.operate("status"))
