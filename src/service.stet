@@ -5,6 +5,7 @@ import queue
 import tasks
 import server/mailbox
 import ./control
+import ./histories
 import ./plans { Plan }
 import ./recorder
 import ./records { Record }
@@ -19,9 +20,10 @@ pub type Failure = socket_failed | record_lost(Record, reason: Text)
 
 // Runs until it's canceled.
 pub fn run(plan: Plan, take endpoints: Endpoints) {
-  // This is the thread that pulses, so it leaves disks and terminals to the others.
+  // This is the thread that pulses, so it leaves disks, terminals and long jobs to the others.
   claim never uses files
   claim never uses Stdout
+  claim never uses histories.History.timeline
 
   Endpoints { checkpoints, robot, operators } = take endpoints
   var watch = Watch.new(plan, checkpoints, robot)
