@@ -20,8 +20,10 @@ pub fn History.add(edit self, message: Message, at: MonotonicTime) {
   recent.push_back(Heard { process, checkpoint, at })
 }
 
-pub fn History.clear(edit self) {
-  for _, edit recent in @by_process { recent.clear() }
+// Returns all that has been kept, and starts afresh. No checkpoint is copied.
+pub fn History.hand_over(edit self) -> History {
+  fresh = Map.of(@by_process.keys(), process => (process, Deque<Heard>()))
+  History { share: @share, by_process: replace(edit @by_process, fresh) }
 }
 
 // Returns the checkpoints of all the processes, oldest first.

@@ -6,24 +6,31 @@ import ./causes { Cause }
 import ./histories { History }
 import ./monitors { Violation }
 
-pub data Record { time: Moment, summary: Text, cause: Cause, recent: List<Entry> }
+// The history may be very long, so it's shared, and only put in order when the record is written.
+pub data Record { time: Moment, cause: Cause, at: MonotonicTime, history: Frozen<History> }
+
+// What's in a record's file.
+data Contents { time: Moment, summary: Text, cause: Cause, recent: List<Entry> }
 
 // `before` is the time from this checkpoint to the violation.
-pub data Entry { before: Milliseconds, process: Text, checkpoint: Text }
+data Entry { before: Milliseconds, process: Text, checkpoint: Text }
 
-Record is Json
+Contents is Json
 Entry is Json { before as "ms_before" }
 
 // `time` is the date of the violation.
-pub fn Record.new(violation: Violation, history: History, time: Moment) -> Record {
-  recent = history.timeline().map(heard => {
-    Entry { before: violation.at - heard.at, process: heard.process, checkpoint: heard.checkpoint }
-  })
-
-  Record { time, summary: violation.cause.describe(), cause: violation.cause, recent }
+pub fn Record.new(violation: Violation, take history: History, time: Moment) -> Record {
+  Record { time, cause: violation.cause, at: violation.at, history: Frozen.of(history) }
 }
 
-pub fn Record.text(self) -> Text { "{json.pretty(json.encode(self))}\n" }
+pub fn Record.text(self) -> Text {
+  recent = @history.value.timeline().map(heard => {
+    Entry { before: @at - heard.at, process: heard.process, checkpoint: heard.checkpoint }
+  })
+
+  contents = Contents { time: @time, summary: @cause.describe(), cause: @cause, recent }
+  "{json.pretty(json.encode(contents))}\n"
+}
 
 // Saves the record in a file that's named for its time, and returns that name. It's safe to repeat
 // after a failure, and doesn't make a second copy.

@@ -251,7 +251,6 @@ fn Watch.answer(edit self, request: Request, now: MonotonicTime, is_caught_up: B
       return Answer.refusal(Refusal.still_holding.reason)
     :command(:reset(_)) => {
       @monitor.reset(now) catch refusal { return Answer.refusal(refusal.reason) }
-      @history.clear()
       @record = none
     }
     :note_saving(outcome) => @monitor.note_saving(outcome)
@@ -272,7 +271,8 @@ fn Watch.queue_record(edit self) {
 
   if @record is not none { return }
   :tripped(violation) = @monitor.latch else return
-  record = Record.new(violation, @history, Clock.now() - (Clock.monotonic() - violation.at))
+  time = Clock.now() - (Clock.monotonic() - violation.at)
+  record = Record.new(violation, @history.hand_over(), time)
   if not queue.try_put(unsaved, record) { panic("the last record was saved before the reset") }
   @record = record
 }
