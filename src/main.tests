@@ -672,6 +672,15 @@ test "each change is printed with its time" {
   })
 }
 
+test "the stop at a shutdown is printed too" {
+  on_bench(() => {
+    watchdog = start_permitted(Bench.new())
+    watchdog.signal(:term)
+    expect watchdog.wait_for_exit(1s) == 0
+    expect watchdog.stdout().ends_with(" stop: the watchdog is shutting down\n")
+  })
+}
+
 test "the watch goes on when nobody reads its output" {
   on_bench(() => {
     bench = Bench.new()
