@@ -681,6 +681,28 @@ test "the stop at a shutdown is printed too" {
   })
 }
 
+type Ending = signaled | socket_failed
+
+test "whenever and however a run ends, the output has every signal that the robot was sent" {
+  (message_count, ending) = (each(0..=3), each(Ending.all))
+  on_bench(() => {
+    write_file("plan.json", heartbeat_plan)
+    bench = Bench.new()
+    watchdog = start_watchdog()
+    expect reset().exit_code == 0
+    bench.play("pump", ["tick", "tick", "tock"][..message_count], each(0ms, 1ms, 600ms), 1)
+    match ending {
+      :signaled => watchdog.signal(:term)
+      :socket_failed => Drops.set(none)
+    }
+
+    expect watchdog.wait_for_exit(1s) is not none
+    var printed = watchdog.stdout().lines().map(line => copy (line.words().get(1) else ""))
+    printed.dedup()
+    expect printed.join(" ").replace(":", "") == bench.signals()
+  })
+}
+
 test "the watch goes on when nobody reads its output" {
   on_bench(() => {
     bench = Bench.new()
