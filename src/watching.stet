@@ -216,6 +216,7 @@ pub fn Watch.finish(edit self) -> Record? {
   claim (result is not none) == (@monitor.latch is :tripped(_) and @monitor.saving is not :saved(_))
 
   @line.finish()
+  announcements.announce("stop: the watchdog is shutting down")
   @queue_record()
   if @monitor.saving is :saved(_) { none } else { @record }
 }
