@@ -63,11 +63,24 @@ fn Flooder.next(edit self) -> net.Peer? {
   @address
 }
 
-type FloodedSockets {}
+// A write to the robot waits until this time, as if the socket had no room.
+type Blockage { until: MonotonicTime = MonotonicTime.distant_past() }
+shared port Jam = Blockage { start, time_left }
+with Jam = Blockage {}
 
-FloodedSockets is Udp {
-  forward listen, connect, connect_public, write, write_all, send, send_public, receive, reply
-  forward reply_all, close
+fn Blockage.start(edit self, length: Duration) { @until = Clock.monotonic() + length }
+fn Blockage.time_left(self) -> Duration { @until - Clock.monotonic() }
+
+type BusySockets {}
+
+BusySockets is Udp {
+  forward listen, connect, connect_public, write_all, send, send_public, receive, reply, reply_all
+  forward close
+
+  fn write(self, socket: net.Socket, bytes: [u8]) -> Udp.write {
+    if Jam.time_left() > 0s and tasks.sleep(Jam.time_left()) is not :woke { return :refused }
+    Udp.write(socket, bytes)
+  }
 
   fn receive_now(self, socket: net.Socket, edit into: List<u8>, max_bytes: Int) -> Udp.receive_now {
     outcome = Udp.receive_now(socket, edit into, max_bytes)
@@ -80,7 +93,7 @@ FloodedSockets is Udp {
 }
 
 fn main_on_bench() -> u8 {
-  with Datagrams = CountingSockets {}, Udp = FloodedSockets {} { main() }
+  with Datagrams = CountingSockets {}, Udp = BusySockets {} { main() }
 }
 
 fn on_bench(scene: fn()) {
@@ -362,6 +375,22 @@ test "a flood delays neither the hold nor the stop, however large the backlog ma
     bench.send(if is_checkpoint_lost { "pump tick" } else { "pump tock" })
     wait(5ms)
     expect bench.signals() == "hold stop" and Flood.is_on()
+  })
+}
+
+test "a permit that's stuck in a write is given up, so it doesn't go out long after a violation" {
+  on_bench(() => {
+    write_file("plan.json", heartbeat_plan)
+    bench = Bench.new()
+    _ = start_pump(bench)
+
+    Jam.start(200ms)
+    wait(100ms)
+    bench.send("pump tock")
+    wait(50ms)
+    expect saved_records().size == 1 and bench.signals() == ""
+    wait(100ms)
+    expect bench.signals() == "hold"
   })
 }
 
