@@ -23,6 +23,7 @@ pub fn run(plan: Plan, take endpoints: Endpoints) {
   // This is the thread that pulses, so it leaves disks, terminals and long jobs to the others.
   claim never uses files
   claim never uses Stdout
+  claim never uses Log
   claim never uses histories.History.timeline
 
   Endpoints { checkpoints, robot, operators } = take endpoints
