@@ -665,9 +665,11 @@ test "whatever fails, an earlier record is kept, and a reset means that the new 
     earlier = saved_records()
     expect earlier.size == 1 and reset().exit_code == 0
 
+    // It's read once the faults have begun. If it were sent among them, the network could repeat it
+    // after the reset, which would be a new violation with a record of its own.
+    bench.send("noise")
     var was_reset = false
     simulate(() => {
-      bench.send("noise")
       wait(600ms)
       was_reset = reset().exit_code == 0
     })
