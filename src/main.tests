@@ -344,6 +344,48 @@ test "the plan's max_backlog is how many checkpoints in a row it takes to fall b
   })
 }
 
+const one_step_plan = `
+  {"pulse_ms": 20, "hold_ms": 500, "processes": [{"name": "arm", "start": "a",
+    "steps": [{"from": "a", "to": "a", "min_ms": 100, "max_ms": 300}]}]}
+  `
+
+// Resets the watchdog, and sends "arm a" at each of these times after that. Meanwhile it's paused
+// from one time until another.
+fn Bench.play_with_pause(self, times: [Duration], from: Duration, until: Duration) {
+  watchdog = start_watchdog()
+  expect reset().exit_code == 0
+  start = Clock.monotonic()
+  _ = tasks.all(
+    () => {
+      for time in times {
+        wait(start + time - Clock.monotonic())
+        @send("arm a")
+      }
+    },
+    () => {
+      wait(from)
+      pause(watchdog, until - from)
+    },
+  )
+  wait(1ms)
+}
+
+test "a held-up watchdog stops the robot and takes the blame, whatever it missed" {
+  (times, from, until) = each(
+    ([0ms, 200ms, 205ms, 500ms, 700ms], 202ms, 352ms),  // a step that's too short
+    ([0ms, 200ms, 310ms, 710ms, 900ms], 300ms, 450ms),  // one that's too long
+    ([0ms, 200ms, 400ms, 600ms, 800ms], 390ms, 540ms),  // nothing wrong
+  )
+  on_bench(() => {
+    write_file("plan.json", one_step_plan)
+    bench = Bench.new()
+    bench.play_with_pause(times, from, until)
+    expect status().contains(": the watchdog was held up")
+    wait(500ms)
+    expect bench.signals() == "stop standby permit hold stop"
+  })
+}
+
 test "any datagram is judged, whether it wakes the watchdog or is queued behind another" {
   datagram: Text = each("", " ", "\n", "\u{0}", "pump tick{" ".repeat(65_497)}x")
   is_queued = each(false, true)
