@@ -386,6 +386,29 @@ test "a held-up watchdog stops the robot and takes the blame, whatever it missed
   })
 }
 
+// This goes by when the checkpoints were really sent. All but one of the steps take 200 ms.
+test "wherever a pause falls, no step is misjudged by more than the longest lag" {
+  step = each(5ms, 49ms, 150ms, 250ms, 351ms, 400ms)
+  times = [0ms, 200ms, 200ms + step, 400ms + step, 600ms + step, 800ms + step]
+
+  // The pause catches either end of that step, or comes between checkpoints.
+  from = each(100ms, 200ms, 200ms + step) - each(1ms, 20ms)
+  length = each(24ms, 51ms, 150ms)
+  on_bench(() => {
+    write_file("plan.json", one_step_plan)
+    bench = Bench.new()
+    bench.play_with_pause(times, from, from + length)
+    verdict = status()
+    if verdict.starts_with("permit") {
+      expect 50ms <= step <= 350ms and length <= 50ms
+    } else if verdict.contains(": the watchdog") {
+      expect length >= 25ms
+    } else {
+      expect verdict.contains(": arm") and not (150ms <= step <= 250ms)
+    }
+  })
+}
+
 test "any datagram is judged, whether it wakes the watchdog or is queued behind another" {
   datagram: Text = each("", " ", "\n", "\u{0}", "pump tick{" ".repeat(65_497)}x")
   is_queued = each(false, true)
