@@ -1,12 +1,7 @@
 # Notes
 
 ## Open questions about the spec
-- **Should a watchdog that was held up withdraw the permit?** It doesn't, and that can hide a
-  violation. A step is timed as its checkpoints are read, since a faulty process can't be trusted to
-  time itself, so the time can be off by as long as the watchdog was held up. With limits of 100 to
-  300 ms, a pause of 150 ms lets steps of 5 ms and of 400 ms pass, and the permit goes on. A pause can
-  also get a legal step blamed. The alternatives are a limit in the plan on how late the watchdog
-  may wake, or the kernel's times of arrival, which go by the wall clock and so can jump.
+There are none.
 
 ## Rules that must always hold
 1. No permit pulse is sent after a violation until an operator resets the watchdog and every process
@@ -15,10 +10,12 @@
 3. The first recorded cause is never overwritten, in memory or on disk.
 4. Every checkpoint that is out of order or dropped by the watchdog's socket is a violation. As long
    as the watchdog keeps up, so is every one that is early, late or missing, and software that keeps
-   to its plan is never stopped.
+   to its plan is never stopped. For this, a step's time may be off by up to `max_lag_ms`.
 5. A violation holds the robot at once and stops it after the hold time, whatever the disk, the
    terminal, an operator or a flood of checkpoints is doing.
 6. With `max_standby_ms`, no permit is first earned later than that after the reset.
+7. No permit rests on a checkpoint that was timed more than `max_lag_ms` after it reached the
+   watchdog.
 
 ## Other rules that a user would notice
 - A start doesn't count as a reset, since a kill just after a violation loses its record.
@@ -43,8 +40,13 @@
 - Checkpoints are neither judged nor kept from a violation, or from the start, until the reset.
 - At a branch, the slowest step sets the deadline. Missing it is `overdue`, and a checkpoint that
   meets it but exceeds its own step's limit is `too_late`.
-- If several rules are found broken at once, the cause is the deadline that was missed first. In a
-  tie, a process's own deadline comes before `max_standby_ms`.
+- `held_up` takes the blame ahead of anything else that's found after the hold-up, and the checkpoints
+  that waited are neither judged nor kept. The hold counts from when it's noticed.
+- Its `took_ms` counts from when the socket was last found empty. An idle watchdog looks four times in
+  each `max_lag_ms`, so a hold-up of under half the limit is no violation in itself.
+- A hold-up while a reset is being taken up counts too, since checkpoints may have arrived in it.
+- If several other rules are found broken at once, the cause is the deadline that was missed first.
+  In a tie, a process's own deadline comes before `max_standby_ms`.
 - A dropped checkpoint is `lost_checkpoints`. It's noticed after those that were waiting have been
   judged, so one of them may get the blame, even if it's only out of order because of the gap.
 - A plan is refused if it has an unknown field, a repeated process or step, a checkpoint that no step

@@ -13,6 +13,7 @@ pub type Cause =
   | unreadable_message(UnreadableMessage)
   | fell_behind(Backlog)
   | lost_checkpoints(Loss)
+  | held_up(Lag)
 
 pub data MistimedStep { process: Text, step: Step, took: Milliseconds }
 pub data WrongTurn { process: Text, from: Text, to: Text, expected: List<Text> }
@@ -21,10 +22,16 @@ pub data UnknownCheckpoint { process: Text, checkpoint: Text }
 pub data UnreadableMessage { excerpt: Text }
 pub data Backlog { checkpoints: Int }
 pub data Loss { checkpoints: Int }
+pub data Lag { took: Milliseconds, longest: Milliseconds }
 
 pub Cause is Json { tag = :member("rule") }
 MistimedStep is Json { took as "took_ms" }
 Silence is Json { longest as "max_ms" }
+
+Lag is Json {
+  took as "took_ms"
+  longest as "max_ms"
+}
 
 pub fn Cause.describe(self) -> Text {
   match self {
@@ -41,11 +48,16 @@ pub fn Cause.describe(self) -> Text {
       "the watchdog fell {backlog.checkpoints} checkpoints behind, and may have lost some"
     :lost_checkpoints(loss) =>
       "the watchdog's socket dropped {loss.checkpoints.with_noun("checkpoint", "checkpoints")}"
+    :held_up(lag) => "the watchdog was held up: {lag.describe()}"
   }
 }
 
 fn MistimedStep.describe(self) -> Text {
   "{@process} went from {@step.from} to {@step.to} in {@took}"
+}
+
+fn Lag.describe(self) -> Text {
+  "it went {@took} without catching up, over the longest lag of {@longest}"
 }
 
 fn either(checkpoints: [Text]) -> Text { checkpoints.join(" or ") }

@@ -24,8 +24,9 @@ pub fn pump() -> Process {
   }
 }
 
+// Its lag is so long that a test needn't have the monitor catch up.
 pub fn plan() -> Plan {
-  Plan { pulse_interval: 2ms, hold_time: 6ms, processes: [arm(), pump()] }
+  Plan { pulse_interval: 2ms, hold_time: 6ms, max_lag: 24h, processes: [arm(), pump()] }
 }
 
 pub fn at(time: Duration) -> MonotonicTime { MonotonicTime.distant_past() + time }

@@ -20,6 +20,11 @@ const heartbeat_plan = `
     "steps": [{"from": "tick", "to": "tick", "min_ms": 0, "max_ms": 900}]}]}
   `
 
+// Adds a setting such as `"history": 3` to a plan.
+fn with_setting(plan: [u8], setting: Str) -> List<u8> {
+  plan.replace(`"hold_ms"`, "{setting}, \"hold_ms\"")
+}
+
 const run_arguments = "run plan.json --listen 127.0.0.1:7400 --robot 127.0.0.1:7401 --folder bench"
 
 // The test's ends of the watchdog's sockets.
@@ -297,7 +302,7 @@ test "no permit is sent when an illegal checkpoint is queued or lost behind lega
     (1000, "the watchdog fell 200 checkpoints behind"),
   )
   on_bench(() => {
-    write_file("plan.json", heartbeat_plan)
+    write_file("plan.json", with_setting(heartbeat_plan, `"max_lag_ms": 1000`))
     bench = Bench.new()
     watchdog = start_watchdog()
     expect reset().exit_code == 0
@@ -552,6 +557,7 @@ test "a reset that got no answer isn't carried out when the watchdog comes back"
 test "wherever the watchdog is held up, a reset takes effect while its command waits, or never" {
   (head_start, length) = (100us * each(0..15), each(4900ms, 5100ms, 1h))
   on_bench(() => {
+    write_file("plan.json", with_setting(demo_plan, `"max_lag_ms": 7200000`))
     bench = Bench.new()
     watchdog = start_watchdog()
     operator = start_command("reset --folder bench")

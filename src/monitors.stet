@@ -1,6 +1,6 @@
 // Judges all the processes together, and decides what the robot is told. It has no clock of its
 // own, so each call is given the time.
-import ./causes { Backlog, Cause, Loss, UnknownCheckpoint, UnreadableMessage }
+import ./causes { Backlog, Cause, Lag, Loss, UnknownCheckpoint, UnreadableMessage }
 import ./messages { Message }
 import ./plans { Plan }
 import ./trackers { Tracker, Visit, may_follow }
@@ -25,6 +25,9 @@ pub table Refusal | reason: Str {
 
 pub type Monitor {
   pub readonly hold_time: Duration,
+  pub readonly max_lag: Duration,
+  // Every checkpoint that reached the watchdog before this time has been heard.
+  pub readonly caught_up: MonotonicTime = MonotonicTime.distant_past(),
   pub readonly trackers: List<Tracker>,
   pub readonly latch: Latch = :never_reset,
   pub readonly saving: Saving = :pending,
@@ -32,6 +35,7 @@ pub type Monitor {
   // A violation can't inherit the saved record of an earlier one.
   claim @latch is :tripped(_) or @saving is :pending
   claim every method except [note_saving, reset] { @saving == old @saving }
+  claim every method except [catch_up] { @caught_up == old @caught_up }
 
   // Nothing but a reset ends a violation or replaces its cause.
   claim every method except [reset] {
@@ -45,6 +49,7 @@ pub type Monitor {
 
   claim every method {
     @hold_time == old @hold_time
+      and @max_lag == old @max_lag
       and @trackers.size == old @trackers.size
       and every i in 0..@trackers.size { @trackers[i].process == (old @trackers)[i].process }
   }
@@ -57,14 +62,40 @@ spec fn has_clean_cycle(tracker: Tracker) -> Bool {
 
 pub fn Monitor.new(plan: Plan) -> Monitor {
   claim result.latch is :never_reset and result.hold_time == plan.hold_time
+  claim result.max_lag == plan.max_lag
   claim result.trackers.map(tracker => tracker.process) == plan.processes
 
-  Monitor { hold_time: plan.hold_time, trackers: plan.processes.map(Tracker.new) }
+  Monitor {
+    hold_time: plan.hold_time,
+    max_lag: plan.max_lag,
+    trackers: plan.processes.map(Tracker.new),
+  }
+}
+
+// A checkpoint that's read now may have waited for too long to be timed.
+pub fn Monitor.is_held_up(self, now: MonotonicTime) -> Bool { now - @caught_up > @max_lag }
+
+// Notes that no checkpoint was waiting at this time. Check the deadlines first, or a hold-up that
+// has just ended would go unnoticed.
+pub fn Monitor.catch_up(edit self, time: MonotonicTime) {
+  claim self == Monitor { ..old self, caught_up: time }
+
+  @caught_up = time
+}
+
+// Trips the latch if the watchdog has been held up. That comes before every other check, since it
+// may be why they fail.
+fn Monitor.check_lag(edit self, now: MonotonicTime) {
+  if @latch is :armed and @is_held_up(now) {
+    lag = Lag { took: now - @caught_up, longest: @max_lag }
+    @latch = :tripped(Violation { cause: :held_up(lag), at: now })
+  }
 }
 
 pub fn Monitor.signal(self, now: MonotonicTime) -> Signal {
   claim (result is :permit)
     == (@latch is :armed
+      and now - @caught_up <= @max_lag
       and every tracker in @trackers { has_clean_cycle(tracker) and not tracker.is_overdue(now) })
   claim if @latch is :never_reset { result is :stop }
   claim if @latch is :armed { result is :standby | :permit }
@@ -78,22 +109,24 @@ pub fn Monitor.signal(self, now: MonotonicTime) -> Signal {
     :armed => {
       is_ready =
         @trackers.all(tracker => tracker.progress is :cycled and not tracker.is_overdue(now))
-      if is_ready { :permit } else { :standby }
+      if is_ready and not @is_held_up(now) { :permit } else { :standby }
     }
   }
 }
 
-// Trips the latch if a process has missed its deadline, and blames the one that missed it first.
+// Trips the latch if the watchdog has been held up, or else if a process has missed its deadline.
+// It blames the one that missed it first.
 pub fn Monitor.check_deadlines(edit self, now: MonotonicTime) {
   claim @trackers == old @trackers
   claim if old @latch is :armed {
-    if @trackers.any(tracker => tracker.is_overdue(now)) {
+    if now - @caught_up > @max_lag or @trackers.any(tracker => tracker.is_overdue(now)) {
       @latch is :tripped(violation) and violation.at == now
     } else {
       @latch is :armed
     }
   }
 
+  @check_lag(now)
   if @latch is not :armed or not @trackers.any(tracker => tracker.is_overdue(now)) { return }
   first = @trackers.min_by(tracker => tracker.deadline() else MonotonicTime.distant_future())
     else panic("an overdue tracker was just found")
@@ -101,9 +134,10 @@ pub fn Monitor.check_deadlines(edit self, now: MonotonicTime) {
 }
 
 pub fn Monitor.hear(edit self, message: Message, now: MonotonicTime) {
-  // A message is a violation just when it's off its process's path, or comes after any deadline.
+  // A message is a violation just when it's off its process's path, or comes after any deadline
+  // or a hold-up.
   claim if old @latch is :armed {
-    if is_legal(old @trackers, message, now) {
+    if now - @caught_up <= @max_lag and is_legal(old @trackers, message, now) {
       @latch is :armed
     } else {
       @latch is :tripped(violation) and violation.at == now
@@ -152,6 +186,7 @@ pub fn Monitor.fall_behind(edit self, checkpoints: Int, now: MonotonicTime) {
   claim @latch is not :armed
   claim if old @latch is :armed { @latch is :tripped(violation) and violation.at == now }
 
+  @check_lag(now)
   if @latch is :armed {
     @latch = :tripped(Violation { cause: :fell_behind(Backlog { checkpoints }), at: now })
   }
@@ -161,6 +196,7 @@ pub fn Monitor.fall_behind(edit self, checkpoints: Int, now: MonotonicTime) {
 pub fn Monitor.lose(edit self, checkpoints: Int, now: MonotonicTime) {
   claim if old @latch is :armed { @latch is :tripped(violation) and violation.at == now }
 
+  @check_lag(now)
   if @latch is :armed {
     @latch = :tripped(Violation { cause: :lost_checkpoints(Loss { checkpoints }), at: now })
   }
@@ -191,7 +227,8 @@ pub fn Monitor.reset(edit self, now: MonotonicTime) {
   @saving = :pending
 }
 
-// Returns when the signal will change if nothing more is heard, or none if it won't.
+// Returns when the signal will change if nothing more is heard and the watchdog keeps up, or none
+// if it won't.
 pub fn Monitor.next_change(self, now: MonotonicTime) -> MonotonicTime? {
   // Sleeping until then misses no stop and no deadline.
   claim every later: MonotonicTime {

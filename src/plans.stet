@@ -23,6 +23,7 @@ pub data Plan {
   history: Count = 50,      // how many checkpoints of each process go in a record
   // Finding this many checkpoints waiting in a row is a violation, since they're being timed late.
   max_backlog: Count = 200,
+  max_lag: PositiveTime = 50ms,  // how long the watchdog may go without finding its socket empty
   processes: List<Process>,
 } where not processes.is_empty(), "there are no processes to watch"
 
@@ -36,6 +37,7 @@ Process is Json
 Plan is Json {
   pulse_interval as "pulse_ms"
   hold_time as "hold_ms"
+  max_lag as "max_lag_ms"
 }
 
 pub data InvalidPlan { reason: Text }

@@ -23,6 +23,16 @@ test "times are read as milliseconds, with fractions" {
   expect plan.processes[0].steps == [Step { from: "a", to: "a", shortest: 250us, longest: 1500us }]
 }
 
+fn plan_with(setting: Str) -> Text {
+  plan_of([arm([step("a", "a")])]).replace(`"hold_ms"`, "{setting},\"hold_ms\"")
+}
+
+test "the longest lag is 50 ms unless it's set, and has to be above 0" {
+  expect parse(plan_of([arm([step("a", "a")])])).max_lag == 50ms
+  expect parse(plan_with(`"max_lag_ms":2.5`)).max_lag == 2500us
+  expect refusal(plan_with("\"max_lag_ms\":{each("0", "-1")}")).ends_with("must be above 0")
+}
+
 test "a path may branch, loop, and lead into the cycle from outside it" {
   steps = [step("boot", "a"), step("a", "b"), step("b", "b"), step("b", "a"), step("a", "a")]
   expect refusal_of_steps(steps) == "accepted"

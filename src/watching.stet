@@ -21,6 +21,10 @@ const max_datagram_bytes = 65_535
 // the hold or the stop.
 const batch_size = 200
 
+// An idle watch looks at its socket this many times in each `max_lag`. So a hold-up of half that
+// limit still leaves a quarter of it for waking late.
+const looks_per_lag = 4
+
 // Other tasks reach the monitor only by asking this one.
 pub type Request = command(Command) | note_saving(Saving)
 pub shared port Inbox = mailbox.Mailbox<Request, Answer>
@@ -190,10 +194,12 @@ pub fn Watch.run(edit self) {
     invariant @monitor.latch is not :armed or is_reset_since_violation()
     invariant @monitor.latch is not :armed or is_reset_since_halt()
 
-    is_caught_up = @hear_backlog()
+    caught_up = @hear_backlog()
+    is_caught_up = caught_up is not none
     @check_losses()
     now = Clock.monotonic()
     @monitor.check_deadlines(now)
+    if caught_up is some(time) { @monitor.catch_up(time) }
     while Inbox.try_receive() is some((ticket, request)) {
       // A reset may arm the latch here, but only if the socket was drained above.
       invariant if is_caught_up { is_socket_drained() } else { @monitor.latch is not :armed }
@@ -278,11 +284,16 @@ fn Watch.queue_record(edit self) {
   @record = record
 }
 
-// Judges the checkpoints that have arrived. Returns false if there may be more.
-fn Watch.hear_backlog(edit self) -> Bool {
+// Judges the checkpoints that have arrived. Returns a time before which none is left unheard, or
+// none if there may be more.
+fn Watch.hear_backlog(edit self) -> MonotonicTime? {
   // The permit is never left standing while a checkpoint is unread.
   claim if succeeds {
-    if result { last Udp.receive_now returned :empty } else { @monitor.latch is not :armed }
+    if result is not none {
+      last Udp.receive_now returned :empty
+    } else {
+      @monitor.latch is not :armed
+    }
   }
 
   claim before Watch.hear_datagram(watch) {
@@ -305,19 +316,21 @@ fn Watch.hear_backlog(edit self) -> Bool {
 
     if heard > 0 and heard % batch_size == 0 {
       @check_losses()
-      if @monitor.latch is not :armed { return false }
+      if @monitor.latch is not :armed { return none }
     }
 
+    // The clock comes first, since checkpoints could arrive in a hold-up just after the read.
+    before_read = Clock.monotonic()
     @datagram.clear()
     match Udp.receive_now(@checkpoints, edit @datagram, max_datagram_bytes) {
       :ok(_, _) => @hear_datagram()
-      :empty => return true
+      :empty => return before_read
       :refused | :closed => fail SocketFailed {}
     }
   }
 
   @monitor.fall_behind(@max_backlog, Clock.monotonic())
-  false
+  none
 }
 
 // A full socket drops datagrams without a word, and how many it holds depends on their size. So an
@@ -342,11 +355,19 @@ fn Watch.wake_time(self, now: MonotonicTime) -> MonotonicTime {
   claim result <= @line.next_pulse
   claim if @monitor.next_change(now) is some(change) { result <= change }
 
-  change = @monitor.next_change(now) else return @line.next_pulse
-  min(@line.next_pulse, change)
+  // Being idle is never taken for being held up.
+  claim if @monitor.latch is :armed { result <= @monitor.caught_up + @monitor.max_lag / 4 }
+
+  var time = @line.next_pulse
+  if @monitor.next_change(now) is some(change) { time = min(time, change) }
+  if @monitor.latch is :armed {
+    time = min(time, @monitor.caught_up + @monitor.max_lag / looks_per_lag)
+  }
+
+  time
 }
 
-// Waits for a checkpoint or a command, or until there's something to send.
+// Waits for a checkpoint or a command, or until there's something to send or to check.
 fn Watch.wait(edit self, now: MonotonicTime) {
   claim before Watch.hear_datagram(watch) {
     last Udp.receive(_, read, _) returned :ok(_, _) and watch.datagram == read
@@ -386,7 +407,7 @@ fn Watch.hear_datagram(edit self) {
   if @monitor.latch is :armed {
     message = messages.parse(@datagram)
     now = Clock.monotonic()
-    @history.add(message, now)
+    if not @monitor.is_held_up(now) { @history.add(message, now) }
     @monitor.hear(message, now)
   }
 }

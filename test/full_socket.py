@@ -58,7 +58,8 @@ def send_while_paused(watchdog, messages):
 
 def lose_an_illegal_checkpoint(folder, settings, burst, padding):
     with open("plan.json", "w") as file:
-        json.dump({"pulse_ms": 20, "hold_ms": 1000, "processes": [ARM], **settings}, file)
+        plan = {"pulse_ms": 20, "hold_ms": 1000, "max_lag_ms": 60000, "processes": [ARM]}
+        json.dump({**plan, **settings}, file)
 
     legal, illegal = b"arm a" + b" " * padding, b"arm wrong" + b" " * padding
     watchdog = subprocess.Popen(

@@ -26,7 +26,7 @@ if not shutil.which("strace") or subprocess.run(["strace", "-o", os.devnull, "tr
     sys.exit()
 
 with open("plan.json", "w") as file:
-    json.dump({"pulse_ms": 20, "hold_ms": 1000, "processes": [ARM]}, file)
+    json.dump({"pulse_ms": 20, "hold_ms": 1000, "max_lag_ms": 60000, "processes": [ARM]}, file)
 
 
 def wait_until(condition):

@@ -40,7 +40,8 @@ def cpu_ms(pid):
 
 
 with open("plan.json", "w") as file:
-    json.dump({"pulse_ms": 600000, "hold_ms": HOLD_MS, "history": HISTORY, "processes": [ARM]}, file)
+    json.dump({"pulse_ms": 600000, "hold_ms": HOLD_MS, "max_lag_ms": 60000, "history": HISTORY,
+               "processes": [ARM]}, file)
 
 watchdog = subprocess.Popen(
     [PROGRAM, "run", "plan.json", "--folder", "bench", "--listen", f"127.0.0.1:{PORT}",

@@ -76,7 +76,7 @@ steps = [
 ]
 processes = [{"name": name, "start": "sense", "steps": steps} for name in NAMES + ["flood"]]
 with open("plan.json", "w") as file:
-    json.dump({"pulse_ms": 20, "hold_ms": 2000, "processes": processes}, file)
+    json.dump({"pulse_ms": 20, "hold_ms": 2000, "max_lag_ms": 60000, "processes": processes}, file)
 
 # Nobody reads the watchdog's output, which mustn't hold anything up.
 unread, output = full_pipe()
