@@ -414,6 +414,95 @@ test "wherever a pause falls, no step is misjudged by more than the longest lag"
   })
 }
 
+test "being idle isn't being held up, and nor is a pause of under half the limit" {
+  // A simulated pause lasts for whole milliseconds.
+  (max_lag, harmless, too_long) =
+    each((2500us, 1ms, 3ms), (9ms, 4ms, 10ms), (50ms, 24ms, 51ms), (10s, 4999ms, 10_001ms))
+  eighths = each(0..8)
+  on_bench(() => {
+    slow_plan = heartbeat_plan.replace(": 20,", ": 3600000,").replace("900", "3600000")
+    write_file(
+      "plan.json",
+      with_setting(slow_plan, "\"max_lag_ms\": {F64(max_lag.micros()) / 1000.0}"),
+    )
+    bench = Bench.new()
+    watchdog = start_pump(bench)
+    wait(max_lag * 20 + max_lag * eighths / 8)
+    pause(watchdog, harmless)
+    wait(max_lag * 20)
+    expect bench.signals() == "" and status().starts_with("permit")
+
+    pause(watchdog, too_long)
+    wait(1ms)
+    expect bench.signals() == "hold" and status().starts_with("hold: the watchdog was held up")
+  })
+}
+
+type Meanwhile = silence | legal | illegal | backlog | loss
+
+test "a hold-up takes the blame for all that came in it, and the hold counts from its end" {
+  (meanwhile, length) = (each(Meanwhile.all), each(100ms, 1s))
+  on_bench(() => {
+    write_file("plan.json", heartbeat_plan)
+    bench = Bench.new()
+    watchdog = start_pump(bench)
+    watchdog.signal(:stop)
+    match meanwhile {
+      :silence => {}
+      :legal => bench.send("pump tick")
+      :illegal => bench.send("pump tock")
+      :backlog => bench.play("pump", ["tick"], 0ms, 250)
+      :loss => Drops.set(1)
+    }
+
+    wait(length)
+    watchdog.signal(:cont)
+    wait(499ms)
+    expect bench.signals() == "hold"
+    wait(2ms)
+    expect bench.signals() == "stop"
+
+    [record] = saved_records().map(text => json.parse(text))[..] else panic("not one record")
+    cause = record.at("cause")
+    expect cause.at("rule").text() == "held_up" and cause.at("max_ms").int() == 50
+    expect 0.0 <= cause.at("took_ms").float() - F64(length.ms()) < 2.0
+    expect record.at("recent").items().count() == 2
+  })
+}
+
+test "a hold-up only counts from a reset until a violation" {
+  on_bench(() => {
+    bench = Bench.new()
+    watchdog = start_watchdog()
+    pause(watchdog, 1s)
+    expect reset().exit_code == 0
+    bench.behave()
+    bench.send("arm move")
+    wait(1ms)
+    pause(watchdog, 1s)
+    expect status().starts_with("stop: arm went from move to move")
+
+    expect reset().exit_code == 0
+    wait(1s)
+    expect bench.signals() == "stop standby permit hold stop standby"
+    pause(watchdog, 1s)
+    expect status().starts_with("hold: the watchdog was held up")
+  })
+}
+
+test "a flood that never lets up, or a write that's stuck, is a hold-up too" {
+  is_flooded = each(true, false)
+  on_bench(() => {
+    plan = plan_with_backlog(1_000_000_000).replace(`"pulse_ms": 20`, `"pulse_ms": 100`)
+    write_file("plan.json", with_setting(plan, `"max_lag_ms": 5`))
+    bench = Bench.new()
+    _ = start_pump(bench)
+    if is_flooded { Flood.start(100_000) } else { Jam.start(150ms) }
+    wait(200ms)
+    expect status().starts_with("hold: the watchdog was held up")
+  })
+}
+
 test "any datagram is judged, whether it wakes the watchdog or is queued behind another" {
   datagram: Text = each("", " ", "\n", "\u{0}", "pump tick{" ".repeat(65_497)}x")
   is_queued = each(false, true)

@@ -1,7 +1,7 @@
 import json
 import ./fixtures { at }
 import ./messages
-import ./plans { Process }
+import ./plans { Plan, Process }
 
 fn Monitor.hear_all(edit self, heard: [(Str, Duration)]) {
   for (text, time) in heard { @hear(messages.parse(text), at(time)) }
@@ -12,8 +12,8 @@ fn Monitor.cause(self) -> Text {
 }
 
 // Both processes have completed a cycle at 4 ms. The arm is due by 9 ms, and the pump by 24 ms.
-fn permitted() -> Monitor {
-  var monitor = Monitor.new(fixtures.plan())
+fn permitted(plan: Plan = fixtures.plan()) -> Monitor {
+  var monitor = Monitor.new(plan)
   monitor.reset(at(0ms))
   monitor.hear_all([("arm sense", 0ms), ("pump tick", 0ms), ("arm plan", 2ms), ("arm sense", 4ms)])
   expect monitor.signal(at(4ms)) is :standby
@@ -64,6 +64,22 @@ test "the earliest missed deadline is the cause, even when it's noticed after ot
   var monitor = permitted()
   monitor.hear_all([("arm plan", 9ms), ("arm move", 19ms), ("arm sense", 23ms), ("noise", 1h)])
   expect monitor.cause() == "pump didn't reach tick within 20ms of tick"
+}
+
+test "the longest lag is inclusive, and counts from when the watchdog last caught up" {
+  var monitor = permitted(Plan { ..fixtures.plan(), max_lag: 4ms })
+  monitor.catch_up(at(3ms))
+  monitor.hear_all([("arm plan", 7ms)])
+  expect monitor.signal(at(7ms)) is :permit
+  match each(0..4) {
+    0 => monitor.hear_all([("pump tick", 7001us)])
+    1 => monitor.check_deadlines(at(7001us))
+    2 => monitor.fall_behind(200, at(7001us))
+    else => monitor.lose(1, at(7001us))
+  }
+
+  expect monitor.cause()
+    == "the watchdog was held up: it went 4.001ms without catching up, over the longest lag of 4ms"
 }
 
 test "a message from outside the plan is a violation" {
@@ -142,9 +158,14 @@ fn checkpoint_for(action: Action, log: [Logged], time: Duration) -> Logged? {
   }
 }
 
+// Returns how a cause begins in a record.
+fn blaming(process: Process, rule: Str) -> Text {
+  "\{\"rule\":\"{rule}\",\"process\":\"{process.name}\""
+}
+
 test "the signal, the blame and the next deadline match the model" (actions: List<(Gap, Action)>) {
-  plan = fixtures.plan()
-  var monitor = permitted(), time = 4ms, blame: (Text, Text)? = none, stop_time = 0ms
+  plan = Plan { ..fixtures.plan(), max_lag: each(24h, 8ms) }
+  var monitor = permitted(plan), time = 4ms, caught_up = 0ms, blame: Text? = none, stop_time = 0ms
   var log = [
     (0, "sense", 0ms),
     (1, "tick", 0ms),
@@ -164,6 +185,7 @@ test "the signal, the blame and the next deadline match the model" (actions: Lis
       monitor.hear(:checkpoint(entry.process.name, entry.checkpoint), at(time))
     } else {
       monitor.check_deadlines(at(time))
+      monitor.catch_up(at(time))
       monitor.note_saving(:saved("record.json"))
       monitor.reset(at(time)) catch Refusal(_) {}
     }
@@ -172,11 +194,13 @@ test "the signal, the blame and the next deadline match the model" (actions: Lis
       stop_time = time + plan.hold_time
       missed =
         plan.processes.filter(process => model_deadline(log, process) is some(due) and due < time)
-      if missed.min_by(process => model_deadline(log, process) else time) is some(late) {
-        blame = (late.name, "overdue")
+      if time > caught_up + plan.max_lag {
+        blame = `{"rule":"held_up","took_ms":` + "{(time - caught_up).ms()},\"max_ms\":8\}"
+      } else if missed.min_by(process => model_deadline(log, process) else time) is some(late) {
+        blame = blaming(late, "overdue")
       } else if next is some(entry) {
         if model_broken_rule(log, entry) is some(rule) {
-          blame = (entry.process.name, rule)
+          blame = blaming(entry.process, rule)
         } else {
           log.push(entry)
         }
@@ -186,11 +210,11 @@ test "the signal, the blame and the next deadline match the model" (actions: Lis
       log.clear()
     }
 
-    if blame is some((process, rule)) {
+    if next is none { caught_up = time }
+    if blame is some(cause) {
       expect monitor.signal(at(time)) == if time < stop_time { :hold } else { :stop }
       :tripped(violation) = monitor.latch else panic("it holds or stops")
-      expect json.encode(violation.cause)
-        .starts_with("\{\"rule\":\"{rule}\",\"process\":\"{process}\"")
+      expect json.encode(violation.cause).starts_with(cause)
     } else {
       have_cycled = plan.processes.all(process => {
         visits_of(log, process).count(entry => entry.checkpoint == process.start) >= 2
