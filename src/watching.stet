@@ -25,6 +25,9 @@ const batch_size = 200
 // limit still leaves a quarter of it for waking late.
 const looks_per_lag = 4
 
+// An ordinary wait may run a millisecond over, which would use up too much of a lag below this.
+const short_lag = 10ms
+
 // Other tasks reach the monitor only by asking this one.
 pub type Request = command(Command) | note_saving(Saving)
 pub shared port Inbox = mailbox.Mailbox<Request, Answer>
@@ -378,7 +381,8 @@ fn Watch.wait(edit self, now: MonotonicTime) {
   claim old @monitor.latch is :armed or @monitor.latch == old @monitor.latch
 
   @datagram.clear()
-  outcome = tasks.limit_waits(@wake_time(now) - Clock.monotonic(), () => {
+  time_left = @wake_time(now) - Clock.monotonic()
+  outcome = limit_wait(time_left, is_precise: @monitor.max_lag < short_lag, () => {
     tasks.cancel_on_wake(
       has_mail,
       () => Udp.receive(@checkpoints, edit @datagram, max_datagram_bytes),
@@ -390,6 +394,12 @@ fn Watch.wait(edit self, now: MonotonicTime) {
     :timed_out | :canceled => {}
     :refused | :closed | :malformed => fail SocketFailed {}
   }
+}
+
+// A precise limit costs a task for each wait.
+inline fn limit_wait<R: Any>(time: Duration, is_precise: Bool, wait: fn() -> R) -> R {
+  if not is_precise { return tasks.limit_waits(time, wait) }
+  tasks.cancel_when(wait, () => { _ = Timer.sleep(time) })
 }
 
 fn Watch.hear_datagram(edit self) {
