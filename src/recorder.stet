@@ -13,13 +13,23 @@ const no_answer = Saving.failed("the disk didn't answer in time")
 // The way to the thread that writes the records.
 pub locked port Writer = mailbox.Mailbox<Record, Saving>
 
+// A long history is slow to free, which would hold the watch up at the reset. So that thread keeps
+// each record until the next, and frees it then.
+shared port Latest = Shelf { keep }
+type Shelf { record: Record? = none }
+
+fn Shelf.keep(edit self, record: Record) { @record = record }
+
 // Writes each record that `save` is given, until it's canceled.
 pub fn serve(folder: Path) {
-  mailbox.serve_each(Writer, record => {
-    claim last write(record, folder) returned result
+  with Latest = Shelf {} {
+    mailbox.serve_each(Writer, record => {
+      claim last write(record, folder) returned result
 
-    write(record, folder)
-  })
+      Latest.keep(record)
+      write(record, folder)
+    })
+  }
 }
 
 // Makes one attempt to save the record.

@@ -35,8 +35,7 @@ def status():
 
 def cpu_ms(pid):
     """Returns the time that the main thread has used."""
-    user, system = open(f"/proc/{pid}/task/{pid}/stat").read().rsplit(")", 1)[1].split()[11:13]
-    return (int(user) + int(system)) * 1000 / os.sysconf("SC_CLK_TCK")
+    return int(open(f"/proc/{pid}/task/{pid}/schedstat").read().split()[0]) / 1e6
 
 
 with open("plan.json", "w") as file:
@@ -69,6 +68,13 @@ try:
         time.sleep(0.2)
     busy = cpu_ms(watchdog.pid) - before
     assert busy < HOLD_MS, f"the thread that pulses was busy for {busy} ms"
+
+    # Whatever it does at the reset counts toward `max_lag_ms`.
+    before = cpu_ms(watchdog.pid)
+    subprocess.run([PROGRAM, "reset", "--folder", "bench"], capture_output=True, check=True)
+    assert status().startswith("standby")
+    busy = cpu_ms(watchdog.pid) - before
+    assert busy < 10, f"the reset kept the thread that pulses busy for {busy} ms"
 finally:
     watchdog.kill()
 
