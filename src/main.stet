@@ -34,6 +34,7 @@ claim never uses watching.Inbox except [watching.ask, watching.Watch.run]
 
 // There's no way around the watch's own claims.
 claim never uses monitors.Monitor.note_saving except [watching.Watch.answer]
+claim never uses monitors.Monitor.catch_up except [watching.Watch.run]
 claim never uses monitors.Monitor.new except [watching.Watch.new]
 claim never uses robot.Line.pulse except [watching.Watch.run]
 claim never uses recorder.Writer except [recorder.serve, recorder.save]

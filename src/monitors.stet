@@ -42,6 +42,18 @@ pub type Monitor {
     if old @latch is not :armed { @latch == old @latch }
   }
 
+  // A hold-up takes the blame ahead of anything else, and only when there has been one.
+  claim every method {
+    if old @latch is :armed and @latch is :tripped(violation) {
+      took = violation.at - @caught_up
+      if violation.cause is :held_up(lag) {
+        took > @max_lag and lag.took == took and lag.longest == @max_lag
+      } else {
+        took <= @max_lag
+      }
+    }
+  }
+
   // No deadline moves at a violation, or after it until the reset.
   claim every method {
     if @latch is not :armed { @trackers == old @trackers }

@@ -91,6 +91,8 @@ pub fn Tracker.overdue_cause(self) -> Cause {
 
 fn Tracker.broken_rule(self, visit: Visit) -> Cause? {
   claim (result is none) == may_follow(@process, @last, visit)
+  claim result is none
+    | some(:unknown_checkpoint(_) | :out_of_order(_) | :too_early(_) | :too_late(_))
 
   process = @process.name
   to = visit.checkpoint
@@ -103,6 +105,8 @@ fn Tracker.broken_rule(self, visit: Visit) -> Cause? {
   took = visit.at - last.at
   var cause: Cause? = none
   for step in @process.steps {
+    invariant cause is none | some(:too_early(_) | :too_late(_))
+
     if step.from != from or step.to != to { continue }
     if step.shortest <= took <= step.longest { return none }
     mistimed = MistimedStep { process, step, took }

@@ -174,6 +174,16 @@ pub fn Watch.run(edit self) {
         or not monitor.trackers.any(tracker => tracker.is_overdue(now)))
   }
 
+  // The monitor is only told that it has caught up as of a time before an empty read, and only once
+  // it has looked for a hold-up since that read. So no checkpoint is timed more than `max_lag`
+  // late.
+  claim before Monitor.catch_up(monitor, time) {
+    last Watch.hear_backlog returned some(time)
+      and last Clock.monotonic returned now
+      and (after Watch.hear_backlog returned _ { Clock.monotonic called })
+      and (monitor.latch is not :armed or now - monitor.caught_up <= monitor.max_lag)
+  }
+
   claim before Monitor.reset(_, now) { last Clock.monotonic returned now }
   claim before Monitor.check_deadlines(_, now) { last Clock.monotonic returned now }
 
@@ -299,6 +309,12 @@ fn Watch.hear_backlog(edit self) -> MonotonicTime? {
     }
   }
 
+  // Whatever is still unread came after that time.
+  claim if succeeds and result is some(time) {
+    last Clock.monotonic returned time
+      and after Clock.monotonic returned _ { Udp.receive_now called }
+  }
+
   claim before Watch.hear_datagram(watch) {
     last Udp.receive_now(_, read, _) returned :ok(_, _) and watch.datagram == read
   }
@@ -412,6 +428,9 @@ fn Watch.hear_datagram(edit self) {
       and message == messages.parse(old @datagram)
       and last Clock.monotonic returned now
   }
+
+  // One that waited through a hold-up isn't kept.
+  claim before History.add(_, _, at) { at - old @monitor.caught_up <= old @monitor.max_lag }
 
   // The history stops at a violation, so that it ends with the checkpoints that led up to it.
   if @monitor.latch is :armed {
