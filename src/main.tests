@@ -191,6 +191,24 @@ test "check lists a plan's processes, or says what's wrong" {
   })
 }
 
+test "neither check nor run accepts a plan with a dead end" {
+  on_bench(() => {
+    write_file(
+      "plan.json",
+      `
+        {"pulse_ms": 20, "hold_ms": 500, "processes": [{"name": "arm", "start": "sense", "steps": [
+          {"from": "sense", "to": "move", "min_ms": 10, "max_ms": 300},
+          {"from": "move", "to": "sense", "min_ms": 10, "max_ms": 300},
+          {"from": "move", "to": "retry", "min_ms": 10, "max_ms": 300},
+          {"from": "retry", "to": "retry", "min_ms": 10, "max_ms": 300}]}]}
+        `,
+    )
+    stderr = "watchdog: plan.json: arm: no path leads from retry back to sense\n"
+    expect run_command(each("check plan.json", run_arguments))
+      == CommandResult { exit_code: 2, stderr }
+  })
+}
+
 test "the robot is told to stop at every pulse, and once more at a shutdown" {
   on_bench(() => {
     bench = Bench.new()
