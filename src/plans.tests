@@ -78,7 +78,7 @@ fn leads_to_start(steps: [(Str, Str)], checkpoint: Str, length: Int) -> Bool {
   })
 }
 
-test "of all the paths among three checkpoints, just those that can be kept to are accepted" {
+test "of all the paths among three checkpoints, just those that always lead back are accepted" {
   names: [Str; 3] = ["a", "b", "c"]
   for chosen in 0..512 {
     var steps = List<(Str, Str)>()
@@ -86,10 +86,31 @@ test "of all the paths among three checkpoints, just those that can be kept to a
       if ((chosen >> bit) & 1) == 1 { steps.push((names[bit / 3], names[bit % 3])) }
     }
 
-    has_dead_end = steps.any(((_, to)) => not steps.any(((from, _)) => from == to))
+    has_dead_end = steps.any(((from, to)) => {
+      not leads_to_start(steps, from, 3) or not leads_to_start(steps, to, 3)
+    })
+
     is_accepted = refusal_of_steps(steps.map(((from, to)) => step(from, to))) == "accepted"
     expect is_accepted == (leads_to_start(steps, "a", 3) and not has_dead_end)
   }
+}
+
+type Spot = a | b | c | d | e
+
+test "the dead end that's named is the first that a step leaves" (drawn: List<(Spot, Spot)>) {
+  // The start is on a cycle and each spot has a step, so that there's no other mistake.
+  var steps = List<(Str, Str)>()
+  for (from, to) in drawn { steps.push_unique((from.name, to.name)) }
+  for (_, to) in drawn { steps.push_unique((to.name, to.name)) }
+  steps.push_unique(("a", "a"))
+
+  dead_end = steps.first_where(((from, _)) => not leads_to_start(steps, from, 5))
+  expect refusal_of_steps(steps.map(((from, to)) => step(from, to)))
+    == if dead_end is some((from, _)) {
+      "arm: no path leads from {from} back to a"
+    } else {
+      "accepted"
+    }
 }
 
 test "a damaged plan is read or refused, without a panic" (position: u16, new_byte: u8?) {
