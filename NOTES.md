@@ -21,8 +21,8 @@ There are none.
 - A start doesn't count as a reset, since a kill just after a violation loses its record.
 - A clean cycle runs from a process's `start` checkpoint to its next one, with both after the reset
   and every step between them legal.
-- A process may stay in a legal inner loop forever. To bound one, name its turns: `retry_1`,
-  `retry_2` and so on.
+- A process may stay forever in an inner loop that has a way back. To bound one, name its turns:
+  `retry_1`, `retry_2` and so on.
 - Anyone who can reach the port may send a process's checkpoints, so a leftover copy of a process
   can keep the permit going after the real one has died.
 - A message that names no known process is a violation, so stray traffic on the port stops the robot.
@@ -51,6 +51,8 @@ There are none.
   judged, so one of them may get the blame, even if it's only out of order because of the gap.
 - A plan is refused if it has an unknown field, a repeated process or step, a checkpoint that no step
   leaves, or a start that's on no cycle. A name is one word of visible ASCII characters.
+- It's also refused if any checkpoint has no path to its process's start. That's reported after the
+  process's other mistakes, and names the first such `from` in the order written.
 - No `permit` is sent while checkpoints are waiting to be read, so a long backlog leaves a gap in
   the pulses. After a violation, at most 200 more are read before the `hold` is sent.
 - An operator's command waits 5 s for its answer, and a reset that hasn't been taken up by then

@@ -87,17 +87,25 @@ fn Process.mistake(self) -> Text? {
     if not successors.has(step.to) { return "no step leaves {step.to}" }
   }
 
-  if not is_on_a_cycle(@start, successors) { return "no path leads from {@start} back to {@start}" }
-  none
+  way_back = @leading_to_start()
+  if not way_back.has(@start) { return "no path leads from {@start} back to {@start}" }
+
+  // A process that's stuck in a dead end would keep the permit forever.
+  dead_end = try @steps.first_where(step => not way_back.has(step.from))
+  "no path leads from {dead_end.from} back to {@start}"
 }
 
-fn is_on_a_cycle(start: Str, successors: Map<Text, Set<Text>>) -> Bool {
-  var reached = Set<Text>(), pending: List<Text> = [start]
+// Returns the checkpoints from which one or more steps lead to the start.
+fn Process.leading_to_start(self) -> Set<Text> {
+  var predecessors = Map<Text, List<Text>>()
+  for step in @steps { predecessors.get_or_insert(step.to, []).push(step.from) }
+
+  var reached = Set<Text>(), pending: List<Text> = [@start]
   while pending.pop() is some(checkpoint) {
-    for next in successors.get(checkpoint) else continue {
-      if reached.add(next) { pending.push(next) }
+    for previous in predecessors.get(checkpoint) else continue {
+      if reached.add(previous) { pending.push(previous) }
     }
   }
 
-  reached.has(start)
+  reached
 }

@@ -36,6 +36,14 @@ test "the longest lag is 50 ms unless it's set, and has to be above 0" {
 test "a path may branch, loop, and lead into the cycle from outside it" {
   steps = [step("boot", "a"), step("a", "b"), step("b", "b"), step("b", "a"), step("a", "a")]
   expect refusal_of_steps(steps) == "accepted"
+
+  retrying: List<Text> = [
+    step("a", "b"),
+    step("b", "retry"),
+    step("retry", "retry"),
+    step("retry", "a"),
+  ]
+  expect refusal_of_steps([step("boot", "a")] + retrying) == "accepted"
 }
 
 test "paths that are ambiguous or can't be kept to are refused" {
@@ -44,6 +52,20 @@ test "paths that are ambiguous or can't be kept to are refused" {
   expect refusal_of_steps([step("a", "a"), step("a", "typo")]) == "arm: no step leaves typo"
   expect refusal_of_steps([step("a", "b"), step("b", "b")]) == "arm: no path leads from a back to a"
   expect refusal_of_steps([]) == "arm: no path leads from a back to a"
+}
+
+test "a dead end is refused in any process, even out of reach, but after other mistakes" {
+  cycle: List<Text> = [step("a", "b"), step("b", "a")]
+  expect refusal_of_steps(cycle + [step("spare", "spare")])
+    == "arm: no path leads from spare back to a"
+
+  search = cycle + [step("b", "search"), step("widen", "search"), step("search", "widen")]
+  expect refusal(plan_of([arm(cycle), arm(search).replace("arm", "vision")]))
+    == "vision: no path leads from widen back to a"
+
+  expect refusal_of_steps(search + [step("b", "typo")]) == "arm: no step leaves typo"
+  expect refusal_of_steps(search + cycle) == "arm: the step from a to b is listed twice"
+  expect refusal_of_steps([step("b", "b"), step("a", "b")]) == "arm: no path leads from a back to a"
 }
 
 test "impossible times and names are refused" {
