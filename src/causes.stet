@@ -14,6 +14,7 @@ pub type Cause =
   | fell_behind(Backlog)
   | lost_checkpoints(Loss)
   | held_up(Lag)
+  | no_clean_cycle(LongStandby)
 
 pub data MistimedStep { process: Text, step: Step, took: Milliseconds }
 pub data WrongTurn { process: Text, from: Text, to: Text, expected: List<Text> }
@@ -23,10 +24,12 @@ pub data UnreadableMessage { excerpt: Text }
 pub data Backlog { checkpoints: Int }
 pub data Loss { checkpoints: Int }
 pub data Lag { took: Milliseconds, longest: Milliseconds }
+pub data LongStandby { longest: Milliseconds, processes: List<Text> }
 
 pub Cause is Json { tag = :member("rule") }
 MistimedStep is Json { took as "took_ms" }
 Silence is Json { longest as "max_ms" }
+LongStandby is Json { longest as "max_ms" }
 
 Lag is Json {
   took as "took_ms"
@@ -49,6 +52,8 @@ pub fn Cause.describe(self) -> Text {
     :lost_checkpoints(loss) =>
       "the watchdog's socket dropped {loss.checkpoints.with_noun("checkpoint", "checkpoints")}"
     :held_up(lag) => "the watchdog was held up: {lag.describe()}"
+    :no_clean_cycle(fault) =>
+      "no clean cycle came from {fault.processes.join(", ")} within {fault.longest} of the reset"
   }
 }
 

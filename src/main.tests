@@ -683,6 +683,32 @@ test "wherever the watchdog is held up, a reset takes effect while its command w
   })
 }
 
+test "a reset runs out between pulses with no checkpoint at all, and each has its own time" {
+  on_bench(() => {
+    plan = demo_plan.replace(`"pulse_ms": 20`, `"pulse_ms": 60000`)
+    write_file("plan.json", with_setting(plan, `"max_standby_ms": 1500.5, "max_lag_ms": 60000`))
+    bench = Bench.new()
+    _ = start_watchdog()
+    wait(10s)
+    expect reset().exit_code == 0
+    wait(1s)
+    expect reset() == refused("there's no violation to reset")
+    for (time, signals) in [(495ms, "stop standby"), (8ms, "hold"), (490ms, ""), (10ms, "stop")] {
+      wait(time)
+      expect bench.signals() == signals
+    }
+
+    bench.behave()
+    expect status().starts_with("stop: no clean cycle came from arm, vision within 1.5005s of the")
+    expect json.parse(saved_records()[0]).at("cause").at("rule").text() == "no_clean_cycle"
+
+    expect reset().exit_code == 0
+    wait(1200ms)
+    for _ in 0..10 { bench.behave() }
+    expect bench.signals() == "standby permit"
+  })
+}
+
 test "a restart is no way around the reset" {
   on_bench(() => {
     bench = Bench.new()

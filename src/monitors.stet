@@ -1,6 +1,6 @@
 // Judges all the processes together, and decides what the robot is told. It has no clock of its
 // own, so each call is given the time.
-import ./causes { Backlog, Cause, Lag, Loss, UnknownCheckpoint, UnreadableMessage }
+import ./causes { Backlog, Cause, Lag, LongStandby, Loss, UnknownCheckpoint, UnreadableMessage }
 import ./messages { Message }
 import ./plans { Plan }
 import ./trackers { Tracker, Visit, may_follow }
@@ -26,6 +26,8 @@ pub table Refusal | reason: Str {
 pub type Monitor {
   pub readonly hold_time: Duration,
   pub readonly max_lag: Duration,
+  pub readonly max_standby: Duration?,
+  pub readonly last_reset: MonotonicTime = MonotonicTime.distant_past(),
   // Every checkpoint that reached the watchdog before this time has been heard.
   pub readonly caught_up: MonotonicTime = MonotonicTime.distant_past(),
   pub readonly trackers: List<Tracker>,
@@ -36,6 +38,7 @@ pub type Monitor {
   claim @latch is :tripped(_) or @saving is :pending
   claim every method except [note_saving, reset] { @saving == old @saving }
   claim every method except [catch_up] { @caught_up == old @caught_up }
+  claim every method except [reset] { @last_reset == old @last_reset }
 
   // Nothing but a reset ends a violation or replaces its cause.
   claim every method except [reset] {
@@ -62,6 +65,7 @@ pub type Monitor {
   claim every method {
     @hold_time == old @hold_time
       and @max_lag == old @max_lag
+      and @max_standby == old @max_standby
       and @trackers.size == old @trackers.size
       and every i in 0..@trackers.size { @trackers[i].process == (old @trackers)[i].process }
   }
@@ -72,14 +76,22 @@ spec fn has_clean_cycle(tracker: Tracker) -> Bool {
   tracker.path.count(visit => visit.checkpoint == tracker.process.start) >= 2
 }
 
+// The time for earning the permit has run out, and it hasn't been earned.
+spec fn is_standby_over(monitor: Monitor, now: MonotonicTime) -> Bool {
+  monitor.max_standby is some(limit)
+    and now - monitor.last_reset > limit
+    and any tracker in monitor.trackers { not has_clean_cycle(tracker) }
+}
+
 pub fn Monitor.new(plan: Plan) -> Monitor {
   claim result.latch is :never_reset and result.hold_time == plan.hold_time
-  claim result.max_lag == plan.max_lag
+  claim result.max_lag == plan.max_lag and result.max_standby == plan.max_standby
   claim result.trackers.map(tracker => tracker.process) == plan.processes
 
   Monitor {
     hold_time: plan.hold_time,
     max_lag: plan.max_lag,
+    max_standby: plan.max_standby,
     trackers: plan.processes.map(Tracker.new),
   }
 }
@@ -126,12 +138,13 @@ pub fn Monitor.signal(self, now: MonotonicTime) -> Signal {
   }
 }
 
-// Trips the latch if the watchdog has been held up, or else if a process has missed its deadline.
-// It blames the one that missed it first.
+// Trips the latch if the watchdog has been held up, or else if a deadline has been missed.
 pub fn Monitor.check_deadlines(edit self, now: MonotonicTime) {
   claim @trackers == old @trackers
   claim if old @latch is :armed {
-    if now - @caught_up > @max_lag or @trackers.any(tracker => tracker.is_overdue(now)) {
+    if now - @caught_up > @max_lag
+        or is_standby_over(old self, now)
+        or @trackers.any(tracker => tracker.is_overdue(now)) {
       @latch is :tripped(violation) and violation.at == now
     } else {
       @latch is :armed
@@ -139,17 +152,46 @@ pub fn Monitor.check_deadlines(edit self, now: MonotonicTime) {
   }
 
   @check_lag(now)
-  if @latch is not :armed or not @trackers.any(tracker => tracker.is_overdue(now)) { return }
-  first = @trackers.min_by(tracker => tracker.deadline() else MonotonicTime.distant_future())
-    else panic("an overdue tracker was just found")
-  @latch = :tripped(Violation { cause: first.overdue_cause(), at: now })
+  if @latch is :armed and @missed_deadline(now) is some(cause) {
+    @latch = :tripped(Violation { cause, at: now })
+  }
+}
+
+// Blames the deadline that was missed first. In a tie, that's the process's own.
+fn Monitor.missed_deadline(self, now: MonotonicTime) -> Cause? {
+  standby_end = @standby_deadline() else MonotonicTime.distant_future()
+  if @trackers.any(tracker => tracker.is_overdue(now)) {
+    first = @trackers.min_by(tracker => tracker.deadline() else MonotonicTime.distant_future())
+      else panic("an overdue tracker was just found")
+    if first.deadline() is some(deadline) and deadline <= standby_end {
+      return first.overdue_cause()
+    }
+  }
+
+  if now <= standby_end { return none }
+  :no_clean_cycle(LongStandby { longest: try @max_standby, processes: @unready() })
+}
+
+// Returns the last moment at which the permit can be earned, if there's a limit and it hasn't been.
+fn Monitor.standby_deadline(self) -> MonotonicTime? {
+  limit = try @max_standby
+  if @trackers.all(tracker => tracker.progress is :cycled) { none } else { @last_reset + limit }
+}
+
+// Returns the processes that still lack a clean cycle.
+fn Monitor.unready(self) -> List<Text> {
+  @trackers.filter_map(tracker => {
+    if tracker.progress is :cycled { none } else { tracker.process.name }
+  })
 }
 
 pub fn Monitor.hear(edit self, message: Message, now: MonotonicTime) {
   // A message is a violation just when it's off its process's path, or comes after any deadline
   // or a hold-up.
   claim if old @latch is :armed {
-    if now - @caught_up <= @max_lag and is_legal(old @trackers, message, now) {
+    if now - @caught_up <= @max_lag
+        and not is_standby_over(old self, now)
+        and is_legal(old @trackers, message, now) {
       @latch is :armed
     } else {
       @latch is :tripped(violation) and violation.at == now
@@ -225,7 +267,9 @@ pub fn Monitor.reset(edit self, now: MonotonicTime) {
   claim succeeds == old (@signal(now) is :stop and (@latch is :never_reset or @saving is :saved(_)))
   claim if fails { self == old self }
   claim if succeeds {
-    @latch is :armed and every tracker in @trackers { tracker.path.is_empty() }
+    @latch is :armed
+      and @last_reset == now
+      and every tracker in @trackers { tracker.path.is_empty() }
   }
 
   match @signal(now) {
@@ -236,6 +280,7 @@ pub fn Monitor.reset(edit self, now: MonotonicTime) {
 
   @trackers = @trackers.map(tracker => Tracker.new(tracker.process))
   @latch = :armed
+  @last_reset = now
   @saving = :pending
 }
 
@@ -246,7 +291,7 @@ pub fn Monitor.next_change(self, now: MonotonicTime) -> MonotonicTime? {
   claim every later: MonotonicTime {
     if now <= later and not (result is some(change) and change <= later) {
       if @latch is :armed {
-        not @trackers.any(tracker => tracker.is_overdue(later))
+        not @trackers.any(tracker => tracker.is_overdue(later)) and not is_standby_over(self, later)
       } else {
         @signal(later) == @signal(now)
       }
@@ -257,16 +302,17 @@ pub fn Monitor.next_change(self, now: MonotonicTime) -> MonotonicTime? {
     :never_reset => none
     :tripped(violation) => if @signal(now) is :hold { violation.at + @hold_time } else { none }
     // A checkpoint at the deadline itself is still in time.
-    :armed => (try @trackers.filter_map(tracker => tracker.deadline()).min()) + 1us
+    :armed => {
+      var deadlines = @trackers.filter_map(tracker => tracker.deadline())
+      if @standby_deadline() is some(deadline) { deadlines.push(deadline) }
+      (try deadlines.min()) + 1us
+    }
   }
 }
 
 // Returns the signal and the reason for it, for an operator.
 pub fn Monitor.status(self, now: MonotonicTime) -> Text {
-  unready = @trackers.filter_map(tracker => {
-    if tracker.progress is :cycled { none } else { tracker.process.name }
-  })
-
+  unready = @unready()
   reason: Text = match @latch {
     :never_reset => "waiting for the first reset"
     :tripped(violation) => "{violation.cause.describe()} ({@saving.describe()})"

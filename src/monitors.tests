@@ -110,6 +110,39 @@ test "cycles from before a reset don't count, and a violation in standby needs a
   expect monitor.cause().starts_with("pump went from tick to tick in 0")
 }
 
+fn in_standby(limit: Duration) -> Monitor {
+  var monitor = Monitor.new(Plan { ..fixtures.plan(), max_standby: limit })
+  monitor.reset(at(100ms))
+  monitor
+}
+
+test "the limit on standby is inclusive, and ends once the permit is earned" {
+  var monitor = in_standby(6ms)
+  monitor.hear_all([
+    ("arm sense", 100ms),
+    ("pump tick", 100ms),
+    ("arm plan", 102ms),
+    ("arm sense", 104ms),
+  ])
+  var late = copy monitor
+  late.hear_all([("pump tick", 106_001us)])
+  expect late.cause() == "no clean cycle came from pump within 6ms of the reset"
+
+  monitor.hear_all([("pump tick", 106ms), ("arm plan", 108ms)])
+  expect monitor.signal(at(108ms)) is :permit and monitor.next_change(at(108ms)) == at(118_001us)
+}
+
+test "the limit on standby is a deadline like the others, and loses a tie" {
+  (limit, cause) = each(
+    (4999us, "no clean cycle came from arm, pump within 4.999ms of the reset"),
+    (5ms, "arm didn't reach plan within 5ms of sense"),
+    (5001us, "arm didn't reach plan within 5ms of sense"),
+  )
+  var monitor = in_standby(limit)
+  monitor.hear_all([("arm sense", 100ms), ("noise", 1h)])
+  expect monitor.cause() == cause
+}
+
 // A slow model, which keeps no state but the checkpoints since the reset.
 data Logged { process: Process, checkpoint: Text, time: Duration }
 
@@ -138,6 +171,14 @@ fn model_deadline(log: [Logged], process: Process) -> Duration? {
   ways_on.map(step => last.time + step.longest).max()
 }
 
+fn model_unready(log: [Logged], plan: Plan) -> List<Text> {
+  plan.processes
+    .filter(
+      process => visits_of(log, process).count(entry => entry.checkpoint == process.start) < 2
+    )
+    .map(process => process.name)
+}
+
 type Gap = Int where 0 <= it <= 6
 
 // Most actions follow the plan, so that runs get as far as a permit.
@@ -164,7 +205,8 @@ fn blaming(process: Process, rule: Str) -> Text {
 }
 
 test "the signal, the blame and the next deadline match the model" (actions: List<(Gap, Action)>) {
-  plan = Plan { ..fixtures.plan(), max_lag: each(24h, 8ms) }
+  plan = Plan { ..fixtures.plan(), max_lag: each(24h, 8ms), max_standby: each(none, 9ms) }
+  var reset_time = 0ms
   var monitor = permitted(plan), time = 4ms, caught_up = 0ms, blame: Text? = none, stop_time = 0ms
   var log = [
     (0, "sense", 0ms),
@@ -194,8 +236,13 @@ test "the signal, the blame and the next deadline match the model" (actions: Lis
       stop_time = time + plan.hold_time
       missed =
         plan.processes.filter(process => model_deadline(log, process) is some(due) and due < time)
+      unready = model_unready(log, plan)
+      standby_end = if unready.is_empty() { time } else { reset_time + (plan.max_standby else 24h) }
       if time > caught_up + plan.max_lag {
         blame = `{"rule":"held_up","took_ms":` + "{(time - caught_up).ms()},\"max_ms\":8\}"
+      } else if standby_end < time
+          and missed.all(process => (model_deadline(log, process) else time) > standby_end) {
+        blame = `{"rule":"no_clean_cycle","max_ms":9,"processes":` + json.encode(unready)
       } else if missed.min_by(process => model_deadline(log, process) else time) is some(late) {
         blame = blaming(late, "overdue")
       } else if next is some(entry) {
@@ -207,6 +254,7 @@ test "the signal, the blame and the next deadline match the model" (actions: Lis
       }
     } else if action is :reset and time >= stop_time {
       blame = none
+      reset_time = time
       log.clear()
     }
 
@@ -216,12 +264,10 @@ test "the signal, the blame and the next deadline match the model" (actions: Lis
       :tripped(violation) = monitor.latch else panic("it holds or stops")
       expect json.encode(violation.cause).starts_with(cause)
     } else {
-      have_cycled = plan.processes.all(process => {
-        visits_of(log, process).count(entry => entry.checkpoint == process.start) >= 2
-      })
-
+      have_cycled = model_unready(log, plan).is_empty()
       expect monitor.signal(at(time)) == if have_cycled { :permit } else { :standby }
-      deadlines = plan.processes.filter_map(process => model_deadline(log, process))
+      var deadlines = plan.processes.filter_map(process => model_deadline(log, process))
+      if not have_cycled and plan.max_standby is some(limit) { deadlines.push(reset_time + limit) }
       expect monitor.next_change(at(time)) == deadlines.min().map(due => at(due + 1us))
     }
   }

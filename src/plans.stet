@@ -24,6 +24,7 @@ pub data Plan {
   // Finding this many checkpoints waiting in a row is a violation, since they're being timed late.
   max_backlog: Count = 200,
   max_lag: PositiveTime = 50ms,  // how long the watchdog may go without finding its socket empty
+  max_standby: PositiveTime? = none,  // how long after a reset the permit can be earned
   processes: List<Process>,
 } where not processes.is_empty(), "there are no processes to watch"
 
@@ -38,6 +39,7 @@ Plan is Json {
   pulse_interval as "pulse_ms"
   hold_time as "hold_ms"
   max_lag as "max_lag_ms"
+  max_standby as "max_standby_ms"
 }
 
 pub data InvalidPlan { reason: Text }

@@ -33,6 +33,12 @@ test "the longest lag is 50 ms unless it's set, and has to be above 0" {
   expect refusal(plan_with("\"max_lag_ms\":{each("0", "-1")}")).ends_with("must be above 0")
 }
 
+test "standby has no limit unless one is set, which has to be above 0" {
+  expect parse(plan_of([arm([step("a", "a")])])).max_standby is none
+  expect parse(plan_with(`"max_standby_ms":1500.5`)).max_standby == 1_500_500us
+  expect refusal(plan_with("\"max_standby_ms\":{each("0", "-1")}")).ends_with("must be above 0")
+}
+
 test "a path may branch, loop, and lead into the cycle from outside it" {
   steps = [step("boot", "a"), step("a", "b"), step("b", "b"), step("b", "a"), step("a", "a")]
   expect refusal_of_steps(steps) == "accepted"
