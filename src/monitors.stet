@@ -2,7 +2,7 @@
 // own, so each call is given the time.
 import ./causes { Backlog, Cause, Lag, LongStandby, Loss, UnknownCheckpoint, UnreadableMessage }
 import ./messages { Message }
-import ./plans { Plan }
+import ./plans { Plan, PositiveTime }
 import ./trackers { Tracker, Visit, may_follow }
 
 // What the robot is told. Only `permit` lets it move. `standby` lasts from a reset until every
@@ -26,7 +26,7 @@ pub table Refusal | reason: Str {
 pub type Monitor {
   pub readonly hold_time: Duration,
   pub readonly max_lag: Duration,
-  pub readonly max_standby: Duration?,
+  pub readonly max_standby: PositiveTime?,
   pub readonly last_reset: MonotonicTime = MonotonicTime.distant_past(),
   // Every checkpoint that reached the watchdog before this time has been heard.
   pub readonly caught_up: MonotonicTime = MonotonicTime.distant_past(),
@@ -39,6 +39,8 @@ pub type Monitor {
   claim every method except [note_saving, reset] { @saving == old @saving }
   claim every method except [catch_up] { @caught_up == old @caught_up }
   claim every method except [reset] { @last_reset == old @last_reset }
+
+  claim if @max_standby is some(limit) { has_started_in_time(@trackers, @last_reset, limit) }
 
   // Nothing but a reset ends a violation or replaces its cause.
   claim every method except [reset] {
@@ -76,8 +78,24 @@ spec fn has_clean_cycle(tracker: Tracker) -> Bool {
   tracker.path.count(visit => visit.checkpoint == tracker.process.start) >= 2
 }
 
+// How often the process was at its start, no later than `limit` after the reset.
+spec fn starts_within(tracker: Tracker, reset: MonotonicTime, limit: Duration) -> Int {
+  tracker.path.count(
+    visit => visit.checkpoint == tracker.process.start and visit.at - reset <= limit
+  )
+}
+
+// Whatever part of a first cycle a process is credited with came within `limit` of the reset.
+spec fn has_started_in_time(all: [Tracker], reset: MonotonicTime, limit: Duration) -> Bool {
+  opaque
+  every tracker in all {
+    starts_within(tracker, reset, limit) >= tracker.progress.starts
+  }
+}
+
 // The time for earning the permit has run out, and it hasn't been earned.
 spec fn is_standby_over(monitor: Monitor, now: MonotonicTime) -> Bool {
+  opaque
   monitor.max_standby is some(limit)
     and now - monitor.last_reset > limit
     and any tracker in monitor.trackers { not has_clean_cycle(tracker) }
@@ -102,7 +120,7 @@ pub fn Monitor.is_held_up(self, now: MonotonicTime) -> Bool { now - @caught_up >
 // Notes that no checkpoint was waiting at this time. Check the deadlines first, or a hold-up that
 // has just ended would go unnoticed.
 pub fn Monitor.catch_up(edit self, time: MonotonicTime) {
-  claim self == Monitor { ..old self, caught_up: time }
+  claim @caught_up == time and @latch == old @latch and @trackers == old @trackers
 
   @caught_up = time
 }
@@ -121,6 +139,12 @@ pub fn Monitor.signal(self, now: MonotonicTime) -> Signal {
     == (@latch is :armed
       and now - @caught_up <= @max_lag
       and every tracker in @trackers { has_clean_cycle(tracker) and not tracker.is_overdue(now) })
+
+  // No permit is first earned later than `max_standby` after the reset.
+  claim if result is :permit and @max_standby is some(limit) {
+    every tracker in @trackers { starts_within(tracker, @last_reset, limit) >= 2 }
+  }
+
   claim if @latch is :never_reset { result is :stop }
   claim if @latch is :armed { result is :standby | :permit }
   claim if @latch is :tripped(violation) {
@@ -159,6 +183,10 @@ pub fn Monitor.check_deadlines(edit self, now: MonotonicTime) {
 
 // Blames the deadline that was missed first. In a tie, that's the process's own.
 fn Monitor.missed_deadline(self, now: MonotonicTime) -> Cause? {
+  claim (result is not none)
+    == (is_standby_over(self, now) or @trackers.any(tracker => tracker.is_overdue(now)))
+  claim result is none | some(:overdue(_) | :no_clean_cycle(_))
+
   standby_end = @standby_deadline() else MonotonicTime.distant_future()
   if @trackers.any(tracker => tracker.is_overdue(now)) {
     first = @trackers.min_by(tracker => tracker.deadline() else MonotonicTime.distant_future())

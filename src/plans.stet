@@ -8,7 +8,7 @@ pub type Name = Text where is_name(it), "must be one word of visible ASCII chara
 
 type NonNegativeTime = Milliseconds where it >= 0s, "can't be negative"
 pub type Count = Int where it > 0, "must be above 0"
-type PositiveTime = Milliseconds where it > 0s, "must be above 0"
+pub type PositiveTime = Milliseconds where it > 0s, "must be above 0"
 
 // Both limits are inclusive.
 pub data Step { from: Name, to: Name, shortest: NonNegativeTime, longest: PositiveTime }

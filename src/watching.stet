@@ -113,12 +113,17 @@ spec fn is_socket_drained() -> Bool {
     and (after Udp.receive returned _ { Udp.receive_now called })
 }
 
-// Each violation that the monitor has found, and each loss, has been followed by a reset.
-spec fn is_reset_since_violation() -> Bool {
+// Each violation that the monitor has found has been followed by a reset.
+spec fn is_reset_since_finding() -> Bool {
   (after Monitor.hear(monitor) returned _ { monitor.latch is :armed or Monitor.reset returned _ })
     and (after Monitor.check_deadlines(monitor) returned _ {
       monitor.latch is :armed or Monitor.reset returned _
     })
+}
+
+// So has each backlog and each loss that it was told of.
+spec fn is_reset_since_violation() -> Bool {
+  is_reset_since_finding()
     and (after Monitor.fall_behind returned _ { Monitor.reset returned _ })
     and (after Monitor.lose returned _ { Monitor.reset returned _ })
 }
@@ -209,11 +214,17 @@ pub fn Watch.run(edit self) {
 
     caught_up = @hear_backlog()
     is_caught_up = caught_up is not none
+    prove has_heard_each_read()
+    prove @monitor.latch is not :armed or is_reset_since_violation()
     @check_losses()
     now = Clock.monotonic()
     @monitor.check_deadlines(now)
     if caught_up is some(time) { @monitor.catch_up(time) }
     while Inbox.try_receive() is some((ticket, request)) {
+      invariant has_heard_each_read()
+      invariant @monitor.latch is not :armed
+        or not @monitor.trackers.any(tracker => tracker.is_overdue(now))
+
       // A reset may arm the latch here, but only if the socket was drained above.
       invariant if is_caught_up { is_socket_drained() } else { @monitor.latch is not :armed }
       invariant @monitor.latch is not :armed or is_reset_since_violation()
@@ -223,9 +234,17 @@ pub fn Watch.run(edit self) {
     }
 
     @line.pulse(@monitor, now)
+    prove has_heard_each_read()
+    prove @monitor.latch is not :armed or is_reset_since_violation()
     @queue_record()
     @announce_change(now)
-    if is_caught_up { @wait(now) }
+    prove has_heard_each_read()
+    prove @monitor.latch is not :armed or is_reset_since_violation()
+    if is_caught_up {
+      @wait(now)
+      prove has_heard_each_read()
+      prove @monitor.latch is not :armed or is_reset_since_violation()
+    }
   }
 }
 
@@ -256,6 +275,7 @@ fn Watch.answer(edit self, request: Request, now: MonotonicTime, is_caught_up: B
   }
 
   claim before Monitor.note_saving(_, outcome) { request == :note_saving(outcome) }
+  claim is_caught_up or @monitor.latch == old @monitor.latch
   claim Monitor.reset returned _
     or (@monitor.latch == old @monitor.latch and @monitor.trackers == old @monitor.trackers)
 
@@ -395,6 +415,7 @@ fn Watch.wait(edit self, now: MonotonicTime) {
   claim has_heard_each_read()
   claim every Monitor.hear(monitor) returned _ { monitor == @monitor }
   claim old @monitor.latch is :armed or @monitor.latch == old @monitor.latch
+  claim @monitor.latch is not :armed or is_reset_since_finding()
 
   @datagram.clear()
   time_left = @wake_time(now) - Clock.monotonic()
