@@ -40,6 +40,7 @@ pub type Monitor {
   claim every method except [catch_up] { @caught_up == old @caught_up }
   claim every method except [reset] { @last_reset == old @last_reset }
 
+  // A cycle that ends after `max_standby` earns nothing.
   claim if @max_standby is some(limit) { has_started_in_time(@trackers, @last_reset, limit) }
 
   // Nothing but a reset ends a violation or replaces its cause.
@@ -87,7 +88,6 @@ spec fn starts_within(tracker: Tracker, reset: MonotonicTime, limit: Duration) -
 
 // Whatever part of a first cycle a process is credited with came within `limit` of the reset.
 spec fn has_started_in_time(all: [Tracker], reset: MonotonicTime, limit: Duration) -> Bool {
-  opaque
   every tracker in all {
     starts_within(tracker, reset, limit) >= tracker.progress.starts
   }

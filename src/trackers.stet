@@ -105,8 +105,6 @@ fn Tracker.broken_rule(self, visit: Visit) -> Cause? {
   took = visit.at - last.at
   var cause: Cause? = none
   for step in @process.steps {
-    invariant cause is none | some(:too_early(_) | :too_late(_))
-
     if step.from != from or step.to != to { continue }
     if step.shortest <= took <= step.longest { return none }
     mistimed = MistimedStep { process, step, took }

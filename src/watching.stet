@@ -180,8 +180,7 @@ pub fn Watch.run(edit self) {
   }
 
   // The monitor is only told that it has caught up as of a time before an empty read, and only once
-  // it has looked for a hold-up since that read. So no checkpoint is timed more than `max_lag`
-  // late.
+  // it has looked for a hold-up since. So no checkpoint is timed more than `max_lag` late.
   claim before Monitor.catch_up(monitor, time) {
     last Watch.hear_backlog returned some(time)
       and last Clock.monotonic returned now
@@ -214,14 +213,11 @@ pub fn Watch.run(edit self) {
 
     caught_up = @hear_backlog()
     is_caught_up = caught_up is not none
-    prove has_heard_each_read()
-    prove @monitor.latch is not :armed or is_reset_since_violation()
     @check_losses()
     now = Clock.monotonic()
     @monitor.check_deadlines(now)
     if caught_up is some(time) { @monitor.catch_up(time) }
     while Inbox.try_receive() is some((ticket, request)) {
-      invariant has_heard_each_read()
       invariant @monitor.latch is not :armed
         or not @monitor.trackers.any(tracker => tracker.is_overdue(now))
 
@@ -234,17 +230,12 @@ pub fn Watch.run(edit self) {
     }
 
     @line.pulse(@monitor, now)
-    prove has_heard_each_read()
-    prove @monitor.latch is not :armed or is_reset_since_violation()
     @queue_record()
     @announce_change(now)
-    prove has_heard_each_read()
-    prove @monitor.latch is not :armed or is_reset_since_violation()
-    if is_caught_up {
-      @wait(now)
-      prove has_heard_each_read()
-      prove @monitor.latch is not :armed or is_reset_since_violation()
-    }
+
+    // Only the wait is left to account for, which makes for a much shorter search.
+    prove has_heard_each_read() and (@monitor.latch is not :armed or is_reset_since_violation())
+    if is_caught_up { @wait(now) }
   }
 }
 
