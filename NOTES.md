@@ -1,7 +1,9 @@
 # Notes
 
 ## Open questions about the spec
-There are none.
+- **Does the time that the machine spends suspended count?** We assume that a bench doesn't sleep. The
+  watchdog's clock stands still then, so neither `max_lag_ms` nor `max_standby_ms` sees it. The
+  alternative is to watch the wall clock too, which would stop the robot whenever that's set.
 
 ## Rules that must always hold
 1. No permit pulse is sent after a violation until an operator resets the watchdog and every process
@@ -34,8 +36,9 @@ There are none.
   `standby` until `max_standby_ms` runs out, or forever if the plan has none.
 - `max_standby_ms` is inclusive, counts from each accepted reset, and ends once the permit is earned.
   Missing it is `no_clean_cycle`, which names the processes that lack one, in the plan's order.
-- A violation counts from when it's read, so one pulse can cross with it on the way.
-- A pulse that can't be written within `pulse_ms` is given up.
+- A violation counts from when it's noticed, so one pulse can cross with it on the way, or go out at
+  the end of a hold-up.
+- A pulse that can't be written within `pulse_ms` is given up. That wait counts toward `max_lag_ms`.
 - A violation in `standby` is like any other: it holds, stops, is saved and needs another reset.
 - Checkpoints are neither judged nor kept from a violation, or from the start, until the reset.
 - At a branch, the slowest step sets the deadline. Missing it is `overdue`, and a checkpoint that
@@ -44,6 +47,8 @@ There are none.
   that waited are neither judged nor kept. The hold counts from when it's noticed.
 - Its `took_ms` counts from when the socket was last found empty. An idle watchdog looks four times in
   each `max_lag_ms`, so a hold-up of under half the limit is no violation in itself.
+- `max_lag_ms` can't be kept to if it's shorter than the machine takes to wake, some tenths of a
+  millisecond. The plan is accepted, and each reset is followed by `held_up`.
 - A hold-up while a reset is being taken up counts too, since checkpoints may have arrived in it.
 - If several other rules are found broken at once, the cause is the deadline that was missed first.
   In a tie, a process's own deadline comes before `max_standby_ms`.
