@@ -229,6 +229,8 @@ pub fn Watch.run(edit self) {
       Inbox.reply(ticket, @answer(request, now, is_caught_up))
     }
 
+    // So any permit comes from a monitor that has been reset since the last hold or stop.
+    prove @monitor.signal(now) is not :permit or is_reset_since_halt()
     @line.pulse(@monitor, now)
     @queue_record()
     @announce_change(now)
