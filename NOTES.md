@@ -1,9 +1,7 @@
 # Notes
 
 ## Open questions about the spec
-- **Does the time that the machine spends suspended count?** We assume that a bench doesn't sleep. The
-  watchdog's clock stands still then, so neither `max_lag_ms` nor `max_standby_ms` sees it. The
-  alternative is to watch the wall clock too, which would stop the robot whenever that's set.
+None.
 
 ## Rules that must always hold
 1. No permit pulse is sent after a violation until an operator resets the watchdog and every process
@@ -12,19 +10,34 @@
 3. The first recorded cause is never overwritten, in memory or on disk.
 4. Every checkpoint that is out of order or dropped by the watchdog's socket is a violation. As long
    as the watchdog keeps up, so is every one that is early, late or missing, and software that keeps
-   to its plan is never stopped. For this, a step's time may be off by up to `max_lag_ms`.
+   to its plan is never stopped. For this, a step's or a span's time may be off by up to
+   `max_lag_ms`.
 5. A violation holds the robot at once and stops it after the hold time, whatever the disk, the
    terminal, an operator or a flood of checkpoints is doing.
 6. With `max_standby_ms`, no permit is first earned later than that after the reset.
 7. No permit rests on a checkpoint that was timed more than `max_lag_ms` after it reached the
    watchdog.
+8. No permit is given while a span is open past its `max_ms`, and no checkpoint moves an open span's
+   deadline.
+9. No permit rests on a span that closed too early, or on a turn too many.
+10. If `check` gives no warning, no process can keep the permit forever without returning to its
+    start.
 
 ## Other rules that a user would notice
 - A start doesn't count as a reset, since a kill just after a violation loses its record.
 - A clean cycle runs from a process's `start` checkpoint to its next one, with both after the reset
   and every step between them legal.
-- A process may stay forever in an inner loop that has a way back. To bound one, name its turns:
-  `retry_1`, `retry_2` and so on.
+- Spans and `max_turns` apply in `standby` too. A reset forgets open spans and counts of turns. A
+  process's first checkpoint after it is no turn and closes nothing, but may open spans.
+- A span whose `from` is in its own `unless` is dropped there and opened afresh, so it times the way
+  from the latest `from`. One whose `to` is in its `unless` has no path, and is refused.
+- A checkpoint in `unless` that comes after the span's deadline is too late to drop it.
+- `max_turns` has no effect on a step that leaves or reaches the start, where the counts begin again.
+- A checkpoint is blamed on its path and its step's times first, then on its turns, and then on the
+  first span written. One that breaks any rule closes, drops and opens nothing, and completes no cycle.
+- The cause of `too_many_turns` has `process` and `step`. That of `span_too_early` has `process`,
+  `span` and `took_ms`, and that of `span_overdue` has `process`, `span` and `last`, the last legal
+  checkpoint. A recorded span always has `unless`, even if it's empty.
 - Anyone who can reach the port may send a process's checkpoints, so a leftover copy of a process
   can keep the permit going after the real one has died.
 - A message that names no known process is a violation, so stray traffic on the port stops the robot.
@@ -51,13 +64,20 @@
   millisecond. The plan is accepted, and each reset is followed by `held_up`.
 - A hold-up while a reset is being taken up counts too, since checkpoints may have arrived in it.
 - If several other rules are found broken at once, the cause is the deadline that was missed first.
-  In a tie, a process's own deadline comes before `max_standby_ms`.
+  In a tie, the steps' deadlines of all processes come first, then spans in the plan's order, and
+  then `max_standby_ms`.
 - A dropped checkpoint is `lost_checkpoints`. It's noticed after those that were waiting have been
   judged, so one of them may get the blame, even if it's only out of order because of the gap.
 - A plan is refused if it has an unknown field, a repeated process or step, a checkpoint that no step
   leaves, or a start that's on no cycle. A name is one word of visible ASCII characters.
 - It's also refused if any checkpoint has no path to its process's start. That's reported after the
   process's other mistakes, and names the first such `from` in the order written.
+- After those, it's refused for the process's first span that has a mistake. In order, these are a
+  checkpoint that the process lacks, an earlier span's `from` and `to`, no path of one step or more
+  that avoids arriving in `unless`, and a `max_ms` below the least sum of `min_ms` on such a path.
+- `check` warns of a loop that can be reached from the start, avoids it, and has no step with
+  `max_turns`. It names the first `from` written that's on one. Only a span from start to start with
+  nothing in `unless` silences that, even if another span bounds the loop. `run` gives no warning.
 - No `permit` is sent while checkpoints are waiting to be read, so a long backlog leaves a gap in
   the pulses. After a violation, at most 200 more are read before the `hold` is sent.
 - An operator's command waits 5 s for its answer, and a reset that hasn't been taken up by then
