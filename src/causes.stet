@@ -15,6 +15,7 @@ pub type Cause =
   | lost_checkpoints(Loss)
   | held_up(Lag)
   | no_clean_cycle(LongStandby)
+  | too_many_turns(ExtraTurn)
 
 pub data MistimedStep { process: Text, step: Step, took: Milliseconds }
 pub data WrongTurn { process: Text, from: Text, to: Text, expected: List<Text> }
@@ -25,6 +26,7 @@ pub data Backlog { checkpoints: Int }
 pub data Loss { checkpoints: Int }
 pub data Lag { took: Milliseconds, longest: Milliseconds }
 pub data LongStandby { longest: Milliseconds, processes: List<Text> }
+pub data ExtraTurn { process: Text, step: Step }
 
 pub Cause is Json { tag = :member("rule") }
 MistimedStep is Json { took as "took_ms" }
@@ -54,11 +56,18 @@ pub fn Cause.describe(self) -> Text {
     :held_up(lag) => "the watchdog was held up: {lag.describe()}"
     :no_clean_cycle(fault) =>
       "no clean cycle came from {fault.processes.join(", ")} within {fault.longest} of the reset"
+    :too_many_turns(fault) => fault.describe()
   }
 }
 
 fn MistimedStep.describe(self) -> Text {
   "{@process} went from {@step.from} to {@step.to} in {@took}"
+}
+
+fn ExtraTurn.describe(self) -> Text {
+  limit = @step.max_turns else panic("only a step with a limit has too many turns")
+  times = limit.with_noun("time", "times")
+  "{@process} went from {@step.from} to {@step.to} more than {times} in one cycle"
 }
 
 fn Lag.describe(self) -> Text {

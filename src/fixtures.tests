@@ -1,5 +1,5 @@
 // A small bench for the tests of the rules.
-import ./plans { Plan, Process, Step }
+import ./plans { Count, Plan, Process, Step }
 
 // After `plan`, the arm may move within 10 ms or give up within 4 ms.
 pub fn arm() -> Process {
@@ -13,6 +13,15 @@ pub fn arm() -> Process {
       Step { from: "move", to: "sense", shortest: 1ms, longest: 5ms },
     ],
   }
+}
+
+// This arm may also go from `plan` to `retry` and back, which takes up to 6 ms each way.
+pub fn retrying_arm(max_turns: Count? = none) -> Process {
+  retries: List<Step> = [
+    Step { from: "plan", to: "retry", shortest: 1ms, longest: 6ms, max_turns },
+    Step { from: "retry", to: "plan", shortest: 0ms, longest: 6ms },
+  ]
+  Process { ..arm(), steps: arm().steps + retries }
 }
 
 // The pump has a single checkpoint.

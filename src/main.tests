@@ -709,6 +709,46 @@ test "a reset runs out between pulses with no checkpoint at all, and each has it
   })
 }
 
+// An arm that may go round `plan` and `retry`. These are added to that step and to the process.
+fn retry_plan(on_retry: Str = "", on_arm: Str = "") -> Text {
+  `
+    {"pulse_ms": 20, "hold_ms": 500, "processes": [{"name": "arm", "start": "sense", "steps": [
+      {"from": "sense", "to": "plan", "min_ms": 10, "max_ms": 40},
+      {"from": "plan", "to": "move", "min_ms": 10, "max_ms": 40},
+      {"from": "move", "to": "sense", "min_ms": 10, "max_ms": 40},
+      {"from": "plan", "to": "retry", "min_ms": 2, "max_ms": 40},
+      {"from": "retry", "to": "plan", "min_ms": 2, "max_ms": 40 ON_RETRY}] ON_ARM}]}
+    `
+    .replace(" ON_RETRY", on_retry)
+    .replace(" ON_ARM", on_arm)
+}
+
+// Earns the permit. The arm was last at `sense`, 20 ms ago.
+fn start_arm(bench: Bench, plan: Str) {
+  write_file("plan.json", plan)
+  _ = start_watchdog()
+  expect reset().exit_code == 0
+  bench.play("arm", ["sense", "plan", "move", "sense"], 20ms, 1)
+  expect bench.signals() == "stop standby permit"
+}
+
+fn saved_cause() -> Text { json.parse(saved_records()[0]).at("cause").json() }
+
+test "a turn too many holds and stops the robot, and is saved" {
+  on_bench(() => {
+    bench = Bench.new()
+    start_arm(bench, retry_plan(on_retry: `, "max_turns": 3`))
+    bench.play("arm", ["plan", "retry"], 20ms, 4)
+    expect bench.signals() == "permit"
+    bench.play("arm", ["plan", "retry"], 20ms, 20)
+    expect bench.signals() == "hold stop"
+    expect status().starts_with("stop: arm went from retry to plan more than 3 times in one cycle")
+    expect saved_cause()
+      == `{"rule":"too_many_turns","process":"arm",`
+        + `"step":{"from":"retry","to":"plan","min_ms":2,"max_ms":40,"max_turns":3}}`
+  })
+}
+
 test "a restart is no way around the reset" {
   on_bench(() => {
     bench = Bench.new()

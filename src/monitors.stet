@@ -3,7 +3,7 @@
 import ./causes { Backlog, Cause, Lag, LongStandby, Loss, UnknownCheckpoint, UnreadableMessage }
 import ./messages { Message }
 import ./plans { Plan, PositiveTime }
-import ./trackers { Tracker, Visit, may_follow }
+import ./trackers { Tracker, Visit, may_extend }
 
 // What the robot is told. Only `permit` lets it move. `standby` lasts from a reset until every
 // process has completed a clean cycle.
@@ -214,8 +214,8 @@ fn Monitor.unready(self) -> List<Text> {
 }
 
 pub fn Monitor.hear(edit self, message: Message, now: MonotonicTime) {
-  // A message is a violation just when it's off its process's path, or comes after any deadline
-  // or a hold-up.
+  // A message is a violation just when it's off its process's path or over its limits, or comes
+  // after any deadline or a hold-up.
   claim if old @latch is :armed {
     if now - @caught_up <= @max_lag
         and not is_standby_over(old self, now)
@@ -248,7 +248,7 @@ spec fn is_legal(all: [Tracker], message: Message, now: MonotonicTime) -> Bool {
   not all.any(tracker => tracker.is_overdue(now))
     and message is :checkpoint(process, checkpoint)
     and all.find_where(tracker => tracker.process.name == process) is some(i)
-    and may_follow(all[i].process, all[i].last, Visit { checkpoint, at: now })
+    and may_extend(all[i].process, all[i].path, Visit { checkpoint, at: now })
 }
 
 // Passes a message to the tracker of its process, and returns any rule that it breaks.

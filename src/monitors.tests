@@ -143,6 +143,18 @@ test "the limit on standby is a deadline like the others, and loses a tie" {
   expect monitor.cause() == cause
 }
 
+test "turns count in standby too, and a reset forgets them" {
+  var monitor = Monitor.new(Plan { ..fixtures.plan(), processes: [fixtures.retrying_arm(1)] })
+  for start in [0ms, 100ms] {
+    monitor.reset(at(start))
+    monitor.hear_all([("arm plan", start), ("arm retry", start + 1ms), ("arm plan", start + 2ms)])
+    expect monitor.signal(at(start + 2ms)) is :standby
+    monitor.hear_all([("arm retry", start + 3ms)])
+    expect monitor.cause() == "arm went from plan to retry more than 1 time in one cycle"
+    monitor.note_saving(:saved("record.json"))
+  }
+}
+
 // A slow model, which keeps no state but the checkpoints since the reset.
 data Logged { process: Process, checkpoint: Text, time: Duration }
 
@@ -161,7 +173,16 @@ fn model_broken_rule(log: [Logged], next: Logged) -> Text? {
   step = steps.first_where(step => step.from == last.checkpoint and step.to == next.checkpoint)
     else return "out_of_order"
   if next.time < last.time + step.shortest { return "too_early" }
-  if next.time > last.time + step.longest { "too_late" } else { none }
+  if next.time > last.time + step.longest { return "too_late" }
+
+  last_start = earlier.find_last_where(entry => entry.checkpoint == next.process.start) else 0
+  cycle = earlier[last_start..].map(entry => entry.checkpoint) + [next.checkpoint]
+  var turns = 0
+  for i in 1..cycle.size {
+    if cycle[i - 1] == step.from and cycle[i] == step.to { turns += 1 }
+  }
+
+  if step.max_turns is some(limit) and turns > limit { "too_many_turns" } else { none }
 }
 
 fn model_deadline(log: [Logged], process: Process) -> Duration? {
@@ -181,19 +202,20 @@ fn model_unready(log: [Logged], plan: Plan) -> List<Text> {
 
 type Gap = Int where 0 <= it <= 6
 
-// Most actions follow the plan, so that runs get as far as a permit.
+// Most actions follow the plan, so that runs get as far as a permit. An arm that can retry does
+// that in place of giving up.
 type Action = arm_goes_on | arm_gives_up | pump_ticks | arm_sends(Checkpoint) | reset
 type Checkpoint = sense | plan | move | dance
 
-fn checkpoint_for(action: Action, log: [Logged], time: Duration) -> Logged? {
-  arm = fixtures.arm()
+fn checkpoint_for(plan: Plan, action: Action, log: [Logged], time: Duration) -> Logged? {
+  (arm, pump) = (plan.processes[0], plan.processes[1])
   visits = visits_of(log, arm)
   from = visits.last()?.checkpoint else "move"
   ways_on = arm.steps.filter(step => step.from == from)
   match action {
     :arm_goes_on => Logged { process: arm, checkpoint: ways_on[0].to, time }
     :arm_gives_up => Logged { process: arm, checkpoint: ways_on[ways_on.size - 1].to, time }
-    :pump_ticks => Logged { process: fixtures.pump(), checkpoint: "tick", time }
+    :pump_ticks => Logged { process: pump, checkpoint: "tick", time }
     :arm_sends(checkpoint) => Logged { process: arm, checkpoint: checkpoint.name, time }
     :reset => none
   }
@@ -206,6 +228,15 @@ fn blaming(process: Process, rule: Str) -> Text {
 
 test "the signal, the blame and the next deadline match the model" (actions: List<(Gap, Action)>) {
   plan = Plan { ..fixtures.plan(), max_lag: each(24h, 8ms), max_standby: each(none, 9ms) }
+  compare_with_model(plan, actions)
+}
+
+test "so do they when the arm has a loop with a limit" (actions: List<(Gap, Action)>) {
+  processes = [fixtures.retrying_arm(max_turns: each(1, 2)), fixtures.pump()]
+  compare_with_model(Plan { ..fixtures.plan(), processes }, actions)
+}
+
+fn compare_with_model(plan: Plan, actions: [(Gap, Action)]) {
   var reset_time = 0ms
   var monitor = permitted(plan), time = 4ms, caught_up = 0ms, blame: Text? = none, stop_time = 0ms
   var log = [
@@ -222,7 +253,7 @@ test "the signal, the blame and the next deadline match the model" (actions: Lis
 
   for (gap, action) in actions {
     time += 1ms * gap
-    next = checkpoint_for(action, log, time)
+    next = checkpoint_for(plan, action, log, time)
     if next is some(entry) {
       monitor.hear(:checkpoint(entry.process.name, entry.checkpoint), at(time))
     } else {

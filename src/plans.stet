@@ -11,8 +11,13 @@ pub type Count = Int where it > 0, "must be above 0"
 pub type PositiveTime = Milliseconds where it > 0s, "must be above 0"
 
 // Both limits are inclusive.
-pub data Step { from: Name, to: Name, shortest: NonNegativeTime, longest: PositiveTime }
-  where shortest <= longest, "min_ms is above max_ms"
+pub data Step {
+  from: Name,
+  to: Name,
+  shortest: NonNegativeTime,
+  longest: PositiveTime,
+  max_turns: Count? = none,  // how often it may be taken between visits to the start
+} where shortest <= longest, "min_ms is above max_ms"
 
 // A cycle runs from `start` back to `start`.
 pub data Process { name: Name, start: Name, steps: List<Step> }

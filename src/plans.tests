@@ -39,6 +39,13 @@ test "standby has no limit unless one is set, which has to be above 0" {
   expect refusal(plan_with("\"max_standby_ms\":{each("0", "-1")}")).ends_with("must be above 0")
 }
 
+test "a step's turns have no limit unless one is set, which is a whole number above 0" {
+  limited = plan_of([arm([step("a", "a", max_ms: `5,"max_turns":N`)])])
+  expect parse(limited.replace("N", "3")).processes[0].steps[0].max_turns == 3
+  expect refusal(limited.replace("N", each("0", "-1"))).ends_with("must be above 0")
+  expect refusal(limited.replace("N", each("1.5", `"3"`))).contains("max_turns")
+}
+
 test "a path may branch, loop, and lead into the cycle from outside it" {
   steps = [step("boot", "a"), step("a", "b"), step("b", "b"), step("b", "a"), step("a", "a")]
   expect refusal_of_steps(steps) == "accepted"

@@ -1,6 +1,7 @@
 // Follows one process along its legal paths.
-import ./causes { Cause, MistimedStep, Silence, UnknownCheckpoint, WrongTurn }
+import ./causes { Cause, ExtraTurn, MistimedStep, Silence, UnknownCheckpoint, WrongTurn }
 import ./plans { Process }
+import ./turns { Turns, has_turn_left }
 
 pub data Visit { checkpoint: Text, at: MonotonicTime }
 
@@ -17,6 +18,7 @@ pub type Tracker {
   pub readonly progress: Progress = :before_start,
   // The longest time of any step from `last`. It's kept because deadlines are checked so often.
   longest_wait: Duration = 0s,
+  turns: Turns,
   // Every visit that has been accepted.
   pub readonly path: ProofOnly<List<Visit>> = proof_only([]),
 }
@@ -42,23 +44,36 @@ pub spec fn may_follow(process: Process, last: Visit?, next: Visit) -> Bool {
   }
 }
 
+// The visit breaks none of the process's rules, if it comes after this path.
+pub spec fn may_extend(process: Process, path: [Visit], next: Visit) -> Bool {
+  may_follow(process, path.last(), next) and has_turn_left(process, path, next)
+}
+
 spec fn is_longest_wait(process: Process, from: Text, wait: Duration) -> Bool {
   (every step in process.steps {
     if step.from == from { step.longest <= wait }
   }) and (any step in process.steps { step.from == from and step.longest == wait } or wait == 0s)
 }
 
-pub fn Tracker.new(process: Process) -> Tracker { Tracker { process } }
+pub fn Tracker.new(process: Process) -> Tracker { Tracker { process, turns: Turns.new(process) } }
 
 // Moves on to the visit if it's legal. Otherwise returns the rule that it breaks.
 pub fn Tracker.advance(edit self, visit: Visit) -> Cause? {
-  claim (result is none) == may_follow(@process, old @last, visit)
+  claim (result is none) == may_extend(@process, old @path, visit)
   claim if result is none { @path == old @path + [visit] and @process == old @process }
 
   // A checkpoint off the legal path never extends a deadline, or counts toward a cycle.
   claim if result is not none { self == old self and @deadline() == (old self).deadline() }
 
   if @broken_rule(visit) is some(cause) { return cause }
+  if @last is some(last) {
+    if @turns.used_up(last.checkpoint, visit.checkpoint) is some(step) {
+      return :too_many_turns(ExtraTurn { process: @process.name, step })
+    }
+
+    @turns.count(last.checkpoint, visit.checkpoint)
+  }
+
   if visit.checkpoint == @process.start {
     @progress = if @progress is :before_start { :in_first_cycle } else { :cycled }
   }

@@ -1,4 +1,4 @@
-import ./fixtures { arm, at }
+import ./fixtures { arm, at, retrying_arm }
 
 fn Tracker.outcome(edit self, checkpoint: Str, time: Duration) -> Text {
   @advance(Visit { checkpoint, at: at(time) })?.describe() else "ok"
@@ -50,4 +50,37 @@ test "the part of a cycle that's under way doesn't count as a clean one" {
   expect tracker.outcome("sense", 3ms) == "ok" and tracker.progress is :in_first_cycle
   expect tracker.outcome("plan", 6ms) == "ok" and tracker.progress is :in_first_cycle
   expect tracker.outcome("sense", 9ms) == "ok" and tracker.progress is :cycled
+}
+
+// Visits these checkpoints 2 ms apart, and returns the first rule that's broken.
+fn Tracker.walk(edit self, checkpoints: Str) -> Text {
+  for checkpoint in checkpoints.words() {
+    time = if @last is some(last) { last.at + 2ms } else { at(0ms) }
+    if @advance(Visit { checkpoint, at: time }) is some(cause) { return cause.describe() }
+  }
+
+  "ok"
+}
+
+test "a step's turns are counted from the first checkpoint, and again from each start" {
+  var tracker = Tracker.new(retrying_arm(max_turns: 2))
+  expect tracker.walk(each("plan", "retry plan", "sense plan retry plan retry plan sense plan"))
+    == "ok"
+  expect tracker.walk("retry plan retry plan") == "ok"
+  expect tracker.walk("retry") == "arm went from plan to retry more than 2 times in one cycle"
+}
+
+test "a step's own times take the blame ahead of its turns" {
+  var tracker = Tracker.new(retrying_arm(max_turns: 1))
+  expect tracker.walk("plan retry plan") == "ok"
+  expect tracker.outcome("retry", 4ms).ends_with("under the shortest time of 1ms")
+  expect tracker.outcome("retry", 11ms).ends_with("over the longest time of 6ms")
+  expect tracker.outcome("retry", 5ms).ends_with("more than 1 time in one cycle")
+  expect tracker.deadline() == at(14ms)
+}
+
+test "a step that leaves or reaches the start never runs out of turns" {
+  steps = arm().steps.map(step => plans.Step { ..step, max_turns: 1 })
+  var tracker = Tracker.new(Process { ..arm(), steps })
+  expect tracker.walk("move sense plan sense plan move sense plan sense") == "ok"
 }
