@@ -1,7 +1,7 @@
 // The ways in which a rule can be broken. Each has the facts that an engineer needs to see why.
 import json { Json }
 import time { Milliseconds }
-import ./plans { Step }
+import ./plans { Span, Step }
 
 pub type Cause =
   | too_early(MistimedStep)
@@ -16,6 +16,8 @@ pub type Cause =
   | held_up(Lag)
   | no_clean_cycle(LongStandby)
   | too_many_turns(ExtraTurn)
+  | span_too_early(ShortSpan)
+  | span_overdue(LongSpan)
 
 pub data MistimedStep { process: Text, step: Step, took: Milliseconds }
 pub data WrongTurn { process: Text, from: Text, to: Text, expected: List<Text> }
@@ -27,9 +29,12 @@ pub data Loss { checkpoints: Int }
 pub data Lag { took: Milliseconds, longest: Milliseconds }
 pub data LongStandby { longest: Milliseconds, processes: List<Text> }
 pub data ExtraTurn { process: Text, step: Step }
+pub data ShortSpan { process: Text, span: Span, took: Milliseconds }
+pub data LongSpan { process: Text, span: Span, last: Text }
 
 pub Cause is Json { tag = :member("rule") }
 MistimedStep is Json { took as "took_ms" }
+ShortSpan is Json { took as "took_ms" }
 Silence is Json { longest as "max_ms" }
 LongStandby is Json { longest as "max_ms" }
 
@@ -57,6 +62,9 @@ pub fn Cause.describe(self) -> Text {
     :no_clean_cycle(fault) =>
       "no clean cycle came from {fault.processes.join(", ")} within {fault.longest} of the reset"
     :too_many_turns(fault) => fault.describe()
+    :span_too_early(fault) =>
+      "{fault.describe()}, under the span's shortest time of {fault.span.shortest}"
+    :span_overdue(fault) => "{fault.describe()}, and was last at {fault.last}"
   }
 }
 
@@ -68,6 +76,12 @@ fn ExtraTurn.describe(self) -> Text {
   limit = @step.max_turns else panic("only a step with a limit has too many turns")
   times = limit.with_noun("time", "times")
   "{@process} went from {@step.from} to {@step.to} more than {times} in one cycle"
+}
+
+fn ShortSpan.describe(self) -> Text { "{@process} went from {@span.from} to {@span.to} in {@took}" }
+
+fn LongSpan.describe(self) -> Text {
+  "{@process} didn't finish the span from {@span.from} to {@span.to} within {@span.longest}"
 }
 
 fn Lag.describe(self) -> Text {

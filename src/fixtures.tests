@@ -1,5 +1,5 @@
 // A small bench for the tests of the rules.
-import ./plans { Count, Plan, Process, Step }
+import ./plans { Count, Name, Plan, Process, Span, Step }
 
 // After `plan`, the arm may move within 10 ms or give up within 4 ms.
 pub fn arm() -> Process {
@@ -22,6 +22,10 @@ pub fn retrying_arm(max_turns: Count? = none) -> Process {
     Step { from: "retry", to: "plan", shortest: 0ms, longest: 6ms },
   ]
   Process { ..arm(), steps: arm().steps + retries }
+}
+
+pub fn span(from: Name, to: Name, shortest: Duration, longest: Duration) -> Span {
+  Span { from, to, shortest, longest }
 }
 
 // The pump has a single checkpoint.

@@ -749,6 +749,47 @@ test "a turn too many holds and stops the robot, and is saved" {
   })
 }
 
+const cycle_span = `, "spans": [{"from": "sense", "to": "sense", "min_ms": 50, "max_ms": 210}]`
+
+test "a span runs out between pulses, whether or not checkpoints keep coming" {
+  (is_looping, last) = each((true, "retry"), (false, "plan"))
+  on_bench(() => {
+    bench = Bench.new()
+    plan = retry_plan(on_arm: cycle_span).replace(`"pulse_ms": 20`, `"pulse_ms": 60000`)
+    start_arm(bench, plan.replace(`"max_ms": 40`, `"max_ms": 400`))
+    if is_looping {
+      bench.play("arm", ["plan", "retry"], 18ms, 5)
+    } else {
+      bench.play("arm", ["plan"], 180ms, 1)
+    }
+
+    for (time, signals) in [(9ms, ""), (3ms, "hold"), (497ms, ""), (3ms, "stop")] {
+      wait(time)
+      expect bench.signals() == signals
+    }
+
+    expect status().starts_with("stop: arm didn't finish the span from sense to sense within 210ms")
+    expect saved_cause()
+      == `{"rule":"span_overdue","process":"arm",`
+        + `"span":{"from":"sense","to":"sense","min_ms":50,"max_ms":210,"unless":[]},`
+        + "\"last\":\"{last}\"\}"
+  })
+}
+
+test "a span that closes too early holds and stops the robot, and is saved" {
+  on_bench(() => {
+    bench = Bench.new()
+    start_arm(bench, retry_plan(on_arm: cycle_span))
+    bench.play("arm", ["plan", "move", "sense"], 12ms, 20)
+    expect bench.signals().ends_with("hold stop")
+
+    cause = json.parse(saved_cause())
+    expect cause.at("rule").text() == "span_too_early" and cause.at("process").text() == "arm"
+    expect cause.at("span").at("min_ms").int() == 50
+    expect (cause.at("took_ms").float() - 44.0).abs() < 1.0
+  })
+}
+
 test "a restart is no way around the reset" {
   on_bench(() => {
     bench = Bench.new()

@@ -181,16 +181,19 @@ pub fn Monitor.check_deadlines(edit self, now: MonotonicTime) {
   }
 }
 
-// Blames the deadline that was missed first. In a tie, that's the process's own.
+// Blames the deadline that was missed first. In a tie, steps come first, then spans in the plan's
+// order, and then the limit on standby.
 fn Monitor.missed_deadline(self, now: MonotonicTime) -> Cause? {
   claim (result is not none)
     == (is_standby_over(self, now) or @trackers.any(tracker => tracker.is_overdue(now)))
-  claim result is none | some(:overdue(_) | :no_clean_cycle(_))
+  claim result is none | some(:overdue(_) | :span_overdue(_) | :no_clean_cycle(_))
 
   standby_end = @standby_deadline() else MonotonicTime.distant_future()
   if @trackers.any(tracker => tracker.is_overdue(now)) {
-    first = @trackers.min_by(tracker => tracker.deadline() else MonotonicTime.distant_future())
-      else panic("an overdue tracker was just found")
+    first = @trackers.min_by(tracker => {
+      (tracker.deadline() else MonotonicTime.distant_future(), tracker.is_span_due_first())
+    }) else panic("an overdue tracker was just found")
+
     if first.deadline() is some(deadline) and deadline <= standby_end {
       return first.overdue_cause()
     }

@@ -1,5 +1,5 @@
 import json
-import ./fixtures { at }
+import ./fixtures { at, span }
 import ./messages
 import ./plans { Plan, Process }
 
@@ -153,6 +153,39 @@ test "turns count in standby too, and a reset forgets them" {
     expect monitor.cause() == "arm went from plan to retry more than 1 time in one cycle"
     monitor.note_saving(:saved("record.json"))
   }
+}
+
+test "in a tie, any step's deadline comes first, then spans in order, and then standby" {
+  (arm_limit, pump_heard, cause) = each(
+    (20ms, 100ms, "pump didn't reach tick within 20ms of tick"),
+    (
+      20ms,
+      101ms,
+      "arm didn't finish the span from sense to move within 20ms, and was last at plan",
+    ),
+    (21ms, 101ms, "arm didn't finish the span from plan to move within 15ms, and was last at plan"),
+  )
+  arm_spans = [span("sense", "move", 0ms, arm_limit), span("plan", "move", 0ms, 15ms)]
+  arm = Process { ..fixtures.retrying_arm(), spans: arm_spans }
+  pump = Process { ..fixtures.pump(), spans: [span("tick", "tick", 0ms, 120ms - pump_heard)] }
+  var monitor = Monitor.new(Plan { ..fixtures.plan(), max_standby: 20ms, processes: [arm, pump] })
+  monitor.reset(at(100ms))
+  monitor.hear_all([("arm sense", 100ms), ("pump tick", pump_heard), ("arm plan", 105ms)])
+  monitor.hear_all([("arm retry", 110ms), ("arm plan", 115ms), ("noise", 1h)])
+  expect monitor.cause() == cause
+}
+
+test "a cycle that's too short earns no permit, and a reset forgets the open spans" {
+  pump = Process { ..fixtures.pump(), spans: [span("tick", "tick", 5ms, 8ms)] }
+  var monitor = Monitor.new(Plan { ..fixtures.plan(), processes: [pump] })
+  monitor.reset(at(0ms))
+  monitor.hear_all([("pump tick", 0ms), ("pump tick", 4ms)])
+  expect monitor.signal(at(4ms)) is :hold and monitor.unready() == ["pump"]
+
+  monitor.note_saving(:saved("record.json"))
+  monitor.reset(at(100ms))
+  monitor.hear_all([("pump tick", 100ms), ("pump tick", 105ms)])
+  expect monitor.signal(at(113ms)) is :permit and monitor.signal(at(113_001us)) is not :permit
 }
 
 // A slow model, which keeps no state but the checkpoints since the reset.

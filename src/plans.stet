@@ -19,8 +19,18 @@ pub data Step {
   max_turns: Count? = none,  // how often it may be taken between visits to the start
 } where shortest <= longest, "min_ms is above max_ms"
 
+// Limits the time from one checkpoint to the next visit to another, by any path. A checkpoint in
+// `unless` drops it unjudged. Both limits are inclusive.
+pub data Span {
+  from: Name,
+  to: Name,
+  shortest: NonNegativeTime,
+  longest: PositiveTime,
+  unless: List<Name> = [],
+} where shortest <= longest, "min_ms is above max_ms"
+
 // A cycle runs from `start` back to `start`.
-pub data Process { name: Name, start: Name, steps: List<Step> }
+pub data Process { name: Name, start: Name, steps: List<Step>, spans: List<Span> = [] }
 
 pub data Plan {
   pulse_interval: PositiveTime,
@@ -34,6 +44,11 @@ pub data Plan {
 } where not processes.is_empty(), "there are no processes to watch"
 
 pub Step is Json {
+  shortest as "min_ms"
+  longest as "max_ms"
+}
+
+pub Span is Json {
   shortest as "min_ms"
   longest as "max_ms"
 }

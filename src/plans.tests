@@ -46,6 +46,33 @@ test "a step's turns have no limit unless one is set, which is a whole number ab
   expect refusal(limited.replace("N", each("1.5", `"3"`))).contains("max_turns")
 }
 
+fn span(from: Str, to: Str, min_ms: Str = "0", max_ms: Str = "50", unless: [Str] = []) -> Text {
+  limits = step(from, to, min_ms, max_ms)
+  if unless.is_empty() { return limits }
+  limits.replace("\}", ",\"unless\":{json.encode(unless.map(name => copy name))}\}")
+}
+
+fn plan_with_spans(steps: [Text], spans: [Text]) -> Text {
+  plan_of([arm(steps).replace(`"steps"`, "\"spans\":[{spans.join(",")}],\"steps\"")])
+}
+
+test "a span's limits are read like a step's, and unless is optional" {
+  steps = [step("a", "a"), step("a", "b"), step("b", "a")]
+  plan = parse(plan_with_spans(steps, [span("a", "a", "0.5", "1.5", ["b"]), span("a", "b")]))
+  expect plan.processes[0].spans == [
+    Span { from: "a", to: "a", shortest: 500us, longest: 1500us, unless: ["b"] },
+    Span { from: "a", to: "b", shortest: 0ms, longest: 50ms },
+  ]
+
+  (bad, reason) = each(
+    (span("a", "b", "6", "5"), "min_ms is above max_ms"),
+    (span("a", "b", "-1", "5"), "can't be negative"),
+    (span("a", "b", "0", "0"), "must be above 0"),
+    (span("a", "b", "0", `5,"until":[]`), "isn't allowed here"),
+  )
+  expect refusal(plan_with_spans(steps, [bad])).contains(reason)
+}
+
 test "a path may branch, loop, and lead into the cycle from outside it" {
   steps = [step("boot", "a"), step("a", "b"), step("b", "b"), step("b", "a"), step("a", "a")]
   expect refusal_of_steps(steps) == "accepted"

@@ -1,6 +1,9 @@
 // Follows one process along its legal paths.
-import ./causes { Cause, ExtraTurn, MistimedStep, Silence, UnknownCheckpoint, WrongTurn }
+import ./causes {
+  Cause, ExtraTurn, LongSpan, MistimedStep, ShortSpan, Silence, UnknownCheckpoint, WrongTurn,
+}
 import ./plans { Process }
+import ./spans { Spans, closes_none_early, has_overdue_span }
 import ./turns { Turns, has_turn_left }
 
 pub data Visit { checkpoint: Text, at: MonotonicTime }
@@ -19,6 +22,7 @@ pub type Tracker {
   // The longest time of any step from `last`. It's kept because deadlines are checked so often.
   longest_wait: Duration = 0s,
   turns: Turns,
+  spans: Spans,
   // Every visit that has been accepted.
   pub readonly path: ProofOnly<List<Visit>> = proof_only([]),
 }
@@ -46,7 +50,9 @@ pub spec fn may_follow(process: Process, last: Visit?, next: Visit) -> Bool {
 
 // The visit breaks none of the process's rules, if it comes after this path.
 pub spec fn may_extend(process: Process, path: [Visit], next: Visit) -> Bool {
-  may_follow(process, path.last(), next) and has_turn_left(process, path, next)
+  may_follow(process, path.last(), next)
+    and has_turn_left(process, path, next)
+    and closes_none_early(process, path, next)
 }
 
 spec fn is_longest_wait(process: Process, from: Text, wait: Duration) -> Bool {
@@ -55,7 +61,9 @@ spec fn is_longest_wait(process: Process, from: Text, wait: Duration) -> Bool {
   }) and (any step in process.steps { step.from == from and step.longest == wait } or wait == 0s)
 }
 
-pub fn Tracker.new(process: Process) -> Tracker { Tracker { process, turns: Turns.new(process) } }
+pub fn Tracker.new(process: Process) -> Tracker {
+  Tracker { process, turns: Turns.new(process), spans: Spans.new(process) }
+}
 
 // Moves on to the visit if it's legal. Otherwise returns the rule that it breaks.
 pub fn Tracker.advance(edit self, visit: Visit) -> Cause? {
@@ -66,14 +74,9 @@ pub fn Tracker.advance(edit self, visit: Visit) -> Cause? {
   claim if result is not none { self == old self and @deadline() == (old self).deadline() }
 
   if @broken_rule(visit) is some(cause) { return cause }
-  if @last is some(last) {
-    if @turns.used_up(last.checkpoint, visit.checkpoint) is some(step) {
-      return :too_many_turns(ExtraTurn { process: @process.name, step })
-    }
-
-    @turns.count(last.checkpoint, visit.checkpoint)
-  }
-
+  if @broken_limit(visit) is some(cause) { return cause }
+  if @last is some(last) { @turns.count(last.checkpoint, visit.checkpoint) }
+  @spans.pass(visit)
   if visit.checkpoint == @process.start {
     @progress = if @progress is :before_start { :in_first_cycle } else { :cycled }
   }
@@ -85,14 +88,22 @@ pub fn Tracker.advance(edit self, visit: Visit) -> Cause? {
 }
 
 // Returns the last moment at which the next checkpoint can be in time, once there has been a first.
-pub fn Tracker.deadline(self) -> MonotonicTime? { (try @last).at + @longest_wait }
+fn Tracker.step_deadline(self) -> MonotonicTime? { (try @last).at + @longest_wait }
+
+// Returns the earliest of that and the deadlines of the open spans.
+pub fn Tracker.deadline(self) -> MonotonicTime? { min(try @step_deadline(), @spans.deadline) }
+
+// Whether a span sets the deadline. In a tie, the step does.
+pub fn Tracker.is_span_due_first(self) -> Bool { @deadline() != @step_deadline() }
 
 pub fn Tracker.is_overdue(self, now: MonotonicTime) -> Bool {
-  // A process is overdue just when it's too late for every step that it could take.
+  // A process is overdue just when it's too late for every step that it could take, or a span is
+  // open past its longest time.
   claim result
-    == (@last is some(last) and now > last.at and every step in @process.steps {
-      if step.from == last.checkpoint { now - last.at > step.longest }
-    })
+    == (has_overdue_span(@process, @path, now)
+      or (@last is some(last) and now > last.at and every step in @process.steps {
+        if step.from == last.checkpoint { now - last.at > step.longest }
+      }))
 
   @deadline() is some(deadline) and now > deadline
 }
@@ -100,6 +111,11 @@ pub fn Tracker.is_overdue(self, now: MonotonicTime) -> Bool {
 // Returns the rule that the process breaks by missing its deadline.
 pub fn Tracker.overdue_cause(self) -> Cause {
   from = @last?.checkpoint else panic("a process has no deadline before its first checkpoint")
+  if @is_span_due_first() {
+    span = @spans.first_due() else panic("an open span sets the deadline")
+    return :span_overdue(LongSpan { process: @process.name, span, last: from })
+  }
+
   expected = successors(@process, from)
   :overdue(Silence { process: @process.name, from, longest: @longest_wait, expected })
 }
@@ -127,6 +143,17 @@ fn Tracker.broken_rule(self, visit: Visit) -> Cause? {
   }
 
   cause else :out_of_order(WrongTurn { process, from, to, expected: successors(@process, from) })
+}
+
+// Returns the limit on turns, or else on a span, that a legal step breaks.
+fn Tracker.broken_limit(self, visit: Visit) -> Cause? {
+  last = try @last
+  if @turns.used_up(last.checkpoint, visit.checkpoint) is some(step) {
+    return :too_many_turns(ExtraTurn { process: @process.name, step })
+  }
+
+  (span, took) = try @spans.closed_early_by(visit)
+  :span_too_early(ShortSpan { process: @process.name, span, took })
 }
 
 fn longest_wait_after(process: Process, checkpoint: Text) -> Duration {

@@ -1,4 +1,5 @@
-import ./fixtures { arm, at, retrying_arm }
+import ./fixtures { arm, at, retrying_arm, span }
+import ./plans { Span, Step }
 
 fn Tracker.outcome(edit self, checkpoint: Str, time: Duration) -> Text {
   @advance(Visit { checkpoint, at: at(time) })?.describe() else "ok"
@@ -80,7 +81,47 @@ test "a step's own times take the blame ahead of its turns" {
 }
 
 test "a step that leaves or reaches the start never runs out of turns" {
-  steps = arm().steps.map(step => plans.Step { ..step, max_turns: 1 })
+  steps = arm().steps.map(step => Step { ..step, max_turns: 1 })
   var tracker = Tracker.new(Process { ..arm(), steps })
   expect tracker.walk("move sense plan sense plan move sense plan sense") == "ok"
+}
+
+fn arm_with(spans: [Span]) -> Tracker { Tracker.new(Process { ..retrying_arm(), spans }) }
+
+test "a span's limits are inclusive, and it closes by any path" {
+  var tracker = arm_with([span("sense", "move", 9ms, 11ms)])
+  expect tracker.walk("sense plan retry plan") == "ok"
+  expect not tracker.is_overdue(at(11ms)) and tracker.is_overdue(at(11_001us))
+  expect tracker.overdue_cause().describe()
+    == "arm didn't finish the span from sense to move within 11ms, and was last at plan"
+  expect tracker.outcome("move", 8999us)
+    == "arm went from sense to move in 8.999ms, under the span's shortest time of 9ms"
+  expect tracker.outcome("move", 9ms) == "ok" and tracker.deadline() == at(14ms)
+}
+
+test "passing from again doesn't restart a span, unless that drops it" {
+  (unless, deadline): (List<plans.Name>, Duration) = each(([], 7ms), (["plan"], 11ms))
+  var tracker = arm_with([Span { ..span("plan", "move", 0ms, 7ms), unless }])
+  expect tracker.walk("plan retry plan") == "ok" and tracker.deadline() == at(deadline)
+}
+
+test "a span that's dropped or was never opened isn't judged" {
+  var tracker = arm_with([Span { ..span("sense", "move", 9ms, 9ms), unless: ["retry"] }])
+  expect tracker.walk(each("plan move", "sense plan retry plan move")) == "ok"
+  expect not tracker.is_span_due_first()
+}
+
+test "a span from start to start limits every cycle" {
+  var tracker = arm_with([span("sense", "sense", 5ms, 7ms)])
+  expect tracker.walk("sense plan move sense plan move sense plan") == "ok"
+  expect tracker.deadline() == at(19ms)
+  expect tracker.walk("sense").ends_with("in 4ms, under the span's shortest time of 5ms")
+}
+
+test "turns take the blame ahead of the first span written, and what's blamed changes nothing" {
+  (max_turns, blame) = each((1, "more than 1 time in one cycle"), (2, "shortest time of 8ms"))
+  spans = [span("retry", "retry", 8ms, 9ms), span("plan", "retry", 2ms, 3ms)]
+  var tracker = Tracker.new(Process { ..retrying_arm(max_turns), spans })
+  expect tracker.walk("plan retry plan") == "ok"
+  expect tracker.outcome("retry", 5ms).ends_with(blame) and tracker.deadline() == at(7ms)
 }

@@ -1,0 +1,75 @@
+// Times one process's spans, each from the checkpoint that opens it until one closes or drops it.
+import ./plans { Process, Span }
+import ./trackers { Visit }
+
+data Stopwatch { span: Span, opened: MonotonicTime? = none }
+
+pub type Spans {
+  stopwatches: List<Stopwatch>,
+  // The earliest deadline of an open span. It's kept because deadlines are checked so often.
+  pub readonly deadline: MonotonicTime = MonotonicTime.distant_future(),
+}
+
+// When the span was opened, if it's open at the end of the path.
+pub spec fn opened_at(span: Span, path: [Visit]) -> MonotonicTime? {
+  last = path.last() else return none
+  if not ends(span, last) and opened_at(span, path[..path.size - 1]) is some(time) { return time }
+  if last.checkpoint == span.from { last.at } else { none }
+}
+
+// The visit closes the span or drops it.
+spec fn ends(span: Span, visit: Visit) -> Bool {
+  visit.checkpoint == span.to or span.unless.has(visit.checkpoint)
+}
+
+// The visit closes no span too early, if it comes after this path.
+pub spec fn closes_none_early(process: Process, path: [Visit], next: Visit) -> Bool {
+  every span in process.spans {
+    if next.checkpoint == span.to and opened_at(span, path) is some(opened) {
+      next.at - opened >= span.shortest
+    }
+  }
+}
+
+pub spec fn has_overdue_span(process: Process, path: [Visit], now: MonotonicTime) -> Bool {
+  any span in process.spans {
+    opened_at(span, path) is some(opened) and now - opened > span.longest
+  }
+}
+
+pub fn Spans.new(process: Process) -> Spans {
+  Spans { stopwatches: process.spans.map(span => Stopwatch { span }) }
+}
+
+// Returns the first span that the visit would close too early, and the time that it took.
+pub fn Spans.closed_early_by(self, visit: Visit) -> (Span, Duration)? {
+  for watch in @stopwatches {
+    took = visit.at - (watch.opened else continue)
+    if visit.checkpoint == watch.span.to and took < watch.span.shortest {
+      return (watch.span, took)
+    }
+  }
+
+  none
+}
+
+// Closes or drops the spans that end at the visit, and then opens those that begin there.
+pub fn Spans.pass(edit self, visit: Visit) {
+  @deadline = MonotonicTime.distant_future()
+  for edit watch in @stopwatches {
+    watch.pass(visit)
+    if watch.deadline() is some(deadline) { @deadline = min(@deadline, deadline) }
+  }
+}
+
+// Returns the open span with the earliest deadline. In a tie, that's the first written.
+pub fn Spans.first_due(self) -> Span? {
+  @stopwatches.first_where(watch => watch.deadline() == @deadline)?.span
+}
+
+fn Stopwatch.pass(edit self, visit: Visit) {
+  if visit.checkpoint == @span.to or @span.unless.has(visit.checkpoint) { @opened = none }
+  if visit.checkpoint == @span.from and @opened is none { @opened = visit.at }
+}
+
+fn Stopwatch.deadline(self) -> MonotonicTime? { (try @opened) + @span.longest }
