@@ -1,7 +1,7 @@
 import json
 import ./fixtures { at, span }
 import ./messages
-import ./plans { Plan, Process }
+import ./plans { Plan, Process, Span }
 
 fn Monitor.hear_all(edit self, heard: [(Str, Duration)]) {
   for (text, time) in heard { @hear(messages.parse(text), at(time)) }
@@ -215,7 +215,32 @@ fn model_broken_rule(log: [Logged], next: Logged) -> Text? {
     if cycle[i - 1] == step.from and cycle[i] == step.to { turns += 1 }
   }
 
-  if step.max_turns is some(limit) and turns > limit { "too_many_turns" } else { none }
+  if step.max_turns is some(limit) and turns > limit { return "too_many_turns" }
+  if model_short_span(log, next) is not none { "span_too_early" } else { none }
+}
+
+// An open span dates from the first `from` that nothing has closed or dropped since.
+fn model_opened(log: [Logged], process: Process, span: Span) -> Duration? {
+  visits = visits_of(log, process)
+  enders = span.unless + [span.to]
+  for i, visit in visits {
+    has_ended = visits[i + 1..].any(later => enders.has(later.checkpoint))
+    if visit.checkpoint == span.from and not has_ended { return visit.time }
+  }
+
+  none
+}
+
+// Returns the first span that the next checkpoint closes too early, as a record has it.
+fn model_short_span(log: [Logged], next: Logged) -> Text? {
+  for span in next.process.spans {
+    took = next.time - (model_opened(log, next.process, span) else continue)
+    if span.to == next.checkpoint and took < span.shortest {
+      return ",\"span\":{json.encode(span)},\"took_ms\":{took.ms()}\}"
+    }
+  }
+
+  none
 }
 
 fn model_deadline(log: [Logged], process: Process) -> Duration? {
@@ -233,12 +258,38 @@ fn model_unready(log: [Logged], plan: Plan) -> List<Text> {
     .map(process => process.name)
 }
 
+data Deadline { due: Duration, blame: Text }
+
+// Returns every deadline, in the order that settles a tie.
+fn model_deadlines(log: [Logged], plan: Plan, reset_time: Duration) -> List<Deadline> {
+  var deadlines = plan.processes.filter_map(process => {
+    Deadline { due: try model_deadline(log, process), blame: blaming(process, "overdue") }
+  })
+
+  for process in plan.processes {
+    visits = visits_of(log, process)
+    for span in process.spans {
+      due = (model_opened(log, process, span) else continue) + span.longest
+      facts = ",\"span\":{json.encode(span)},\"last\":\"{visits[visits.size - 1].checkpoint}\"\}"
+      deadlines.push(Deadline { due, blame: blaming(process, "span_overdue") + facts })
+    }
+  }
+
+  unready = model_unready(log, plan)
+  if plan.max_standby is some(limit) and not unready.is_empty() {
+    blame = `{"rule":"no_clean_cycle","max_ms":9,"processes":` + json.encode(unready)
+    deadlines.push(Deadline { due: reset_time + limit, blame })
+  }
+
+  deadlines
+}
+
 type Gap = Int where 0 <= it <= 6
 
 // Most actions follow the plan, so that runs get as far as a permit. An arm that can retry does
 // that in place of giving up.
 type Action = arm_goes_on | arm_gives_up | pump_ticks | arm_sends(Checkpoint) | reset
-type Checkpoint = sense | plan | move | dance
+type Checkpoint = sense | plan | move | retry | dance
 
 fn checkpoint_for(plan: Plan, action: Action, log: [Logged], time: Duration) -> Logged? {
   (arm, pump) = (plan.processes[0], plan.processes[1])
@@ -267,6 +318,27 @@ test "the signal, the blame and the next deadline match the model" (actions: Lis
 test "so do they when the arm has a loop with a limit" (actions: List<(Gap, Action)>) {
   processes = [fixtures.retrying_arm(max_turns: each(1, 2)), fixtures.pump()]
   compare_with_model(Plan { ..fixtures.plan(), processes }, actions)
+}
+
+data DrawnSpan { from: Checkpoint, to: Checkpoint, unless: Checkpoint?, least: Gap, spare: Gap }
+
+// The limits let the arm through the cycle that every comparison begins with.
+fn DrawnSpan.span(self) -> Span {
+  shortest = if @from == @to or @to is :move | :retry { 1ms * @least } else { 0ms }
+  Span {
+    from: @from.name,
+    to: @to.name,
+    shortest: if @to is :sense { min(shortest, 4ms) } else { shortest },
+    longest: max(shortest, 4ms) + 2ms * @spare,
+    unless: if @unless is some(other) and other != @to { [other.name] } else { [] },
+  }
+}
+
+test "and with any spans" (drawn: [DrawnSpan; 3], spare: Gap, actions: List<(Gap, Action)>) {
+  arm = Process { ..fixtures.retrying_arm(max_turns: 2), spans: drawn.map(span => span.span()) }
+  pump = Process { ..fixtures.pump(), spans: [span("tick", "tick", 2ms, 14ms + 1ms * spare)] }
+  plan = Plan { ..fixtures.plan(), max_standby: each(none, 9ms), processes: [arm, pump] }
+  compare_with_model(plan, actions)
 }
 
 fn compare_with_model(plan: Plan, actions: [(Gap, Action)]) {
@@ -298,20 +370,15 @@ fn compare_with_model(plan: Plan, actions: [(Gap, Action)]) {
 
     if blame is none {
       stop_time = time + plan.hold_time
-      missed =
-        plan.processes.filter(process => model_deadline(log, process) is some(due) and due < time)
-      unready = model_unready(log, plan)
-      standby_end = if unready.is_empty() { time } else { reset_time + (plan.max_standby else 24h) }
+      missed = model_deadlines(log, plan, reset_time).filter(deadline => deadline.due < time)
       if time > caught_up + plan.max_lag {
         blame = `{"rule":"held_up","took_ms":` + "{(time - caught_up).ms()},\"max_ms\":8\}"
-      } else if standby_end < time
-          and missed.all(process => (model_deadline(log, process) else time) > standby_end) {
-        blame = `{"rule":"no_clean_cycle","max_ms":9,"processes":` + json.encode(unready)
-      } else if missed.min_by(process => model_deadline(log, process) else time) is some(late) {
-        blame = blaming(late, "overdue")
+      } else if missed.sorted_by(deadline => deadline.due).first() is some(first) {
+        blame = first.blame
       } else if next is some(entry) {
         if model_broken_rule(log, entry) is some(rule) {
-          blame = blaming(entry.process, rule)
+          facts = if rule == "span_too_early" { model_short_span(log, entry) } else { none }
+          blame = blaming(entry.process, rule) + (facts else "")
         } else {
           log.push(entry)
         }
@@ -330,8 +397,7 @@ fn compare_with_model(plan: Plan, actions: [(Gap, Action)]) {
     } else {
       have_cycled = model_unready(log, plan).is_empty()
       expect monitor.signal(at(time)) == if have_cycled { :permit } else { :standby }
-      var deadlines = plan.processes.filter_map(process => model_deadline(log, process))
-      if not have_cycled and plan.max_standby is some(limit) { deadlines.push(reset_time + limit) }
+      deadlines = model_deadlines(log, plan, reset_time).map(deadline => deadline.due)
       expect monitor.next_change(at(time)) == deadlines.min().map(due => at(due + 1us))
     }
   }
