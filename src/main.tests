@@ -790,6 +790,31 @@ test "a span that closes too early holds and stops the robot, and is saved" {
   })
 }
 
+test "neither check nor run accepts a mistake in a span or in max_turns" {
+  sense_to_move = `{"from": "sense", "to": "move", "min_ms": 0, "max_ms": `
+  with_spans = retry_plan(on_arm: ", \"spans\": [{sense_to_move}REST\}]")
+  with_skip = with_spans.replace(
+    `"steps": [`,
+    `"steps": [{"from": "sense", "to": "skip", "min_ms": 1, "max_ms": 40},`
+      + `{"from": "skip", "to": "move", "min_ms": 1, "max_ms": 40},`,
+  )
+  (plan, reason) = each(
+    (retry_plan(on_retry: `, "max_turns": 0`), "must be above 0"),
+    (with_spans.replace("REST", `60, "unless": ["idle"]`), "names idle"),
+    (
+      with_spans.replace("REST", "60\}, {sense_to_move}" + `90, "unless": ["retry"]`),
+      "is listed twice",
+    ),
+    (with_spans.replace("REST", `60, "unless": ["plan"]`), "no path"),
+    (with_skip.replace("REST", `19.5, "unless": ["skip"]`), "takes at least 20ms"),
+  )
+  on_bench(() => {
+    write_file("plan.json", plan)
+    result = run_command(each("check plan.json", run_arguments))
+    expect result.exit_code == 2 and result.stdout == "" and result.stderr.contains(reason)
+  })
+}
+
 test "a restart is no way around the reset" {
   on_bench(() => {
     bench = Bench.new()

@@ -1,5 +1,5 @@
 // The engineers' description of each process: its legal steps from one checkpoint to the next, and
-// the shortest and longest time for each.
+// the shortest and longest time for each, and for spans of several.
 import json { Json }
 import time { Milliseconds }
 
@@ -88,7 +88,7 @@ pub fn parse(source: [u8]) -> Plan {
       fail InvalidPlan { reason: "{process.name} is listed twice" }
     }
 
-    if process.mistake() is some(mistake) {
+    if (process.mistake() else process.span_mistake()) is some(mistake) {
       fail InvalidPlan { reason: "{process.name}: {mistake}" }
     }
   }
@@ -130,4 +130,71 @@ fn Process.leading_to_start(self) -> Set<Text> {
   }
 
   reached
+}
+
+// The steps that leave each checkpoint.
+pub type Exits = Map<Text, List<Step>>
+
+pub fn Process.exits(self) -> Exits {
+  var exits = Exits()
+  for step in @steps { exits.get_or_insert(step.from, []).push(step) }
+  exits
+}
+
+// Finds the first span that's ambiguous, or can never close in time. The steps have no mistake, so
+// one leaves every checkpoint.
+fn Process.span_mistake(self) -> Text? {
+  if @spans.is_empty() { return none }
+  exits = @exits()
+  var listed = Set<(Text, Text)>()
+  for span in @spans {
+    subject = "the span from {span.from} to {span.to}"
+    names = [span.from, span.to] + span.unless
+    if names.first_where(name => not exits.has(name)) is some(unknown) {
+      return "{subject} names {unknown}, which isn't one of its checkpoints"
+    }
+
+    if not listed.add((span.from, span.to)) { return "{subject} is listed twice" }
+    least = span.least_time(exits) else {
+      avoiding = if span.unless.is_empty() {
+        ""
+      } else {
+        " that avoids {span.unless.join(" and ")}"
+      }
+
+      return "{subject} has no path{avoiding}"
+    }
+
+    if least > span.longest {
+      return "{subject} takes at least {least}, over its longest time of {span.longest}"
+    }
+  }
+
+  none
+}
+
+// Returns the least sum of the steps' shortest times, on a path of one step or more that closes the
+// span. This is Dijkstra's search.
+fn Span.least_time(self, exits: Exits) -> Duration? {
+  var arrivals = Heap<Arrival>(), reached_or_barred = Set<Text>.of(@unless)
+  leave(Arrival { checkpoint: @from, time: 0s }, exits, edit arrivals)
+  while arrivals.pop(Arrival.is_before) is some(arrival) {
+    if not reached_or_barred.add(arrival.checkpoint) { continue }
+    if arrival.checkpoint == @to { return arrival.time }
+    leave(arrival, exits, edit arrivals)
+  }
+
+  none
+}
+
+data Arrival { checkpoint: Text, time: Duration }
+
+fn Arrival.is_before(self, other: Arrival) -> Bool { @time < other.time }
+
+// Adds where each step from this checkpoint arrives, at the soonest.
+fn leave(from: Arrival, exits: Exits, edit arrivals: Heap<Arrival>) {
+  for step in exits.get(from.checkpoint) else panic("a step leaves every checkpoint") {
+    arrival = Arrival { checkpoint: step.to, time: from.time + step.shortest }
+    arrivals.push(arrival, Arrival.is_before)
+  }
 }

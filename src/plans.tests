@@ -175,6 +175,85 @@ test "the dead end that's named is the first that a step leaves" (drawn: List<(S
     }
 }
 
+fn refusal_of_spans(spans: [Text]) -> Text {
+  steps = [step("a", "b", "2"), step("b", "c", "2.5"), step("c", "a"), step("a", "c", "5")]
+  refusal(plan_with_spans(steps, spans)).trim_prefix("arm: the span from ")
+}
+
+test "a span that's ambiguous or can never close in time is refused" {
+  (spans, reason): (List<Text>, Str) = each(
+    ([span("x", "y", unless: ["z"])], "x to y names x, which isn't one of its checkpoints"),
+    ([span("a", "y", unless: ["z"])], "a to y names y, which isn't one of its checkpoints"),
+    ([span("a", "b", unless: ["b", "z"])], "a to b names z, which isn't one of its checkpoints"),
+    ([span("a", "b"), span("a", "b", unless: ["z"])], "a to b names z, which"),
+    ([span("a", "b"), span("a", "b", unless: ["b"])], "a to b is listed twice"),
+    ([span("a", "b", unless: ["b"])], "a to b has no path that avoids b"),
+    ([span("a", "a", unless: ["b", "c"])], "a to a has no path that avoids b and c"),
+    (
+      [span("a", "c", "0", "4.499")],
+      "a to c takes at least 4.5ms, over its longest time of 4.499ms",
+    ),
+    ([span("a", "c", "0", "4.5", ["b"])], "a to c takes at least 5ms"),
+    ([span("a", "a", "0", "5"), span("x", "a")], "a to a takes at least 5.5ms"),
+    ([span("a", "c", "0", "4.5", ["a"]), span("c", "a"), span("a", "a", "0", "5.5")], "accepted"),
+  )
+  expect refusal_of_spans(spans).starts_with(reason)
+}
+
+test "a span's mistake comes after its own process's others, and before the next process's" {
+  dead_end = [step("a", "a"), step("b", "b")]
+  expect refusal(plan_with_spans(dead_end, [span("a", "x")]))
+    == "arm: no path leads from b back to a"
+
+  first = arm([step("a", "a")]).replace(`"steps"`, "\"spans\":[{span("a", "x")}],\"steps\"")
+  expect refusal(plan_of([first, arm(dead_end).replace("arm", "vision")])).contains("names x")
+}
+
+// Returns the least time of any walk of one to `length` steps that closes the span.
+fn least_walk(
+  steps: [(Spot, Spot, Int)],
+  from: Spot,
+  to: Spot,
+  unless: [Spot],
+  length: Int,
+) -> Int? {
+  if length == 0 { return none }
+  steps
+    .filter_map(((here, next, ms)) => {
+      if here != from or unless.has(next) { return none }
+      if next == to { ms } else { ms + try least_walk(steps, next, to, unless, length - 1) }
+    })
+    .min()
+}
+
+type Least = Int where 0 <= it <= 5
+
+test "a span is refused just when no walk closes it in time" (
+  drawn: List<(Spot, Spot, Least)>,
+  from: Spot,
+  to: Spot,
+  barred: [Spot?; 2],
+  longest: Least,
+) {
+  // Each spot has a step to the start, so that there's no other mistake.
+  var steps = List<(Spot, Spot, Int)>()
+  for (here, next, ms) in drawn + Spot.all.map(spot => (spot, Spot.a, Least(5))) {
+    if not steps.any(other => other.0 == here and other.1 == next) { steps.push((here, next, ms)) }
+  }
+
+  unless = barred.filter_map(spot => spot)
+  outcome = refusal(
+    plan_with_spans(steps.map(((here, next, ms)) => step(here.name, next.name, "{ms}")), [
+      span(from.name, to.name, "0", "{longest + 1}", unless.map(spot => spot.name)),
+    ])
+  )
+  match least_walk(steps, from, to, unless, 5) {
+    none => expect outcome.contains("has no path")
+    some(ms) if ms > longest + 1 => expect outcome.contains("takes at least {ms}ms,")
+    some(_) => expect outcome == "accepted"
+  }
+}
+
 test "a damaged plan is read or refused, without a panic" (position: u16, new_byte: u8?) {
   var source = plan_of([arm([step("a", "b"), step("b", "a")])]).into_bytes()
   index = Int(position) % source.size
