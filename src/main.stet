@@ -8,6 +8,7 @@ import system
 import server/mailbox
 import ./announcements { Unprinted }
 import ./control
+import ./loops
 import ./monitors
 import ./plans { Plan }
 import ./recorder { Writer }
@@ -77,7 +78,15 @@ fn read_plan(file: cli.File) -> Plan {
 
 fn check(file: cli.File) -> u8 {
   for process in read_plan(file).processes {
-    Console.print("{process.name}: {process.steps.size.with_noun("step", "steps")}")
+    var counts = process.steps.size.with_noun("step", "steps")
+    if not process.spans.is_empty() {
+      counts.add(", {process.spans.size.with_noun("span", "spans")}")
+    }
+
+    Console.print("{process.name}: {counts}")
+    if loops.first_unlimited(process) is some(checkpoint) {
+      Console.print("{process.name}: no limit on the turns at {checkpoint}")
+    }
   }
 
   0

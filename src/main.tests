@@ -815,6 +815,61 @@ test "neither check nor run accepts a mistake in a span or in max_turns" {
   })
 }
 
+// Returns a plan in which `vision` follows the arm. This is added to that process.
+fn with_vision(plan: Str, on_vision: Str = "") -> Text {
+  vision = `
+    {"name": "vision", "start": "grab", "steps": [
+      {"from": "grab", "to": "track", "min_ms": 20, "max_ms": 500},
+      {"from": "track", "to": "grab", "min_ms": 20, "max_ms": 500}] ON_VISION}
+    `
+  "{plan.trim_suffix("]\}")}, {vision.replace(" ON_VISION", on_vision)}]\}"
+}
+
+test "check counts the spans, and warns of a loop that has no limit" {
+  two_spans = `
+    , "spans": [{"from": "sense", "to": "sense", "min_ms": 30, "max_ms": 200},
+      {"from": "sense", "to": "move", "min_ms": 0, "max_ms": 20, "unless": ["sense"]}]
+    `
+  one_span = `, "spans": [{"from": "grab", "to": "grab", "min_ms": 40.5, "max_ms": 600}]`
+  three_loops = `
+    {"pulse_ms": 20, "hold_ms": 500, "processes": [{"name": "arm", "start": "sense", "steps": [
+      {"from": "boot", "to": "boot", "min_ms": 10, "max_ms": 40},
+      {"from": "boot", "to": "sense", "min_ms": 10, "max_ms": 40},
+      {"from": "sense", "to": "plan", "min_ms": 10, "max_ms": 40},
+      {"from": "plan", "to": "retry", "min_ms": 10, "max_ms": 40, "max_turns": 3},
+      {"from": "retry", "to": "plan", "min_ms": 10, "max_ms": 40},
+      {"from": "plan", "to": "move", "min_ms": 10, "max_ms": 40},
+      {"from": "wait", "to": "move", "min_ms": 10, "max_ms": 40},
+      {"from": "move", "to": "wait", "min_ms": 10, "max_ms": 40},
+      {"from": "move", "to": "sense", "min_ms": 10, "max_ms": 40}],
+      "spans": [{"from": "sense", "to": "sense", "min_ms": 0, "max_ms": 500, "unless": ["wait"]}]}]}
+    `
+  self_loop = `
+    {"pulse_ms": 20, "hold_ms": 500, "processes": [{"name": "arm", "start": "sense", "steps": [
+      {"from": "boot", "to": "sense", "min_ms": 10, "max_ms": 300},
+      {"from": "sense", "to": "move", "min_ms": 10, "max_ms": 300},
+      {"from": "move", "to": "retry", "min_ms": 10, "max_ms": 300},
+      {"from": "retry", "to": "retry", "min_ms": 10, "max_ms": 300},
+      {"from": "retry", "to": "sense", "min_ms": 10, "max_ms": 300}]}]}
+    `
+  (plan, stdout): (Text, Text) = each(
+    (
+      with_vision(retry_plan(on_arm: two_spans), one_span),
+      "arm: 5 steps, 2 spans\nvision: 2 steps, 1 span\n",
+    ),
+    (
+      with_vision(three_loops),
+      "arm: 9 steps, 1 span\narm: no limit on the turns at wait\nvision: 2 steps\n",
+    ),
+    (retry_plan(`, "max_turns": 1`, `, "spans": []`), "arm: 5 steps\n"),
+    (self_loop, "arm: 5 steps\narm: no limit on the turns at retry\n"),
+  )
+  on_bench(() => {
+    write_file("plan.json", plan)
+    expect run_command("check plan.json") == CommandResult { stdout }
+  })
+}
+
 test "a restart is no way around the reset" {
   on_bench(() => {
     bench = Bench.new()
