@@ -8,7 +8,7 @@ import sys
 import threading
 import time
 
-MISTAKES = ("none", "early", "late", "skip", "loop")
+MISTAKES = ("none", "early", "late", "skip", "loop", "stuck")
 mistake = sys.argv[1] if len(sys.argv) > 1 else "none"
 if mistake not in MISTAKES:
     sys.exit(f"usage: robot.py [{'|'.join(MISTAKES)}]")
@@ -32,6 +32,10 @@ def arm():
             for _ in range(10):
                 reach("arm sense")
         if fault != "skip":
+            reach("arm plan")
+        # Every step here is legal and on time, and the arm goes round for as long as it's let.
+        while fault == "stuck" and permitted_since:
+            reach("arm retry")
             reach("arm plan")
         reach("arm move")
 

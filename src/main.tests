@@ -181,7 +181,7 @@ fn start_permitted(bench: Bench) -> HostProcess {
 test "check lists a plan's processes, or says what's wrong" {
   on_bench(() => {
     expect run_command("check plan.json")
-      == CommandResult { stdout: "arm: 4 steps\nvision: 2 steps\n" }
+      == CommandResult { stdout: "arm: 6 steps, 1 span\nvision: 2 steps\n" }
     expect run_command("check x")
       == CommandResult { exit_code: 2, stderr: "watchdog: x: no such file or folder\n" }
 
@@ -867,6 +867,25 @@ test "check counts the spans, and warns of a loop that has no limit" {
   on_bench(() => {
     write_file("plan.json", plan)
     expect run_command("check plan.json") == CommandResult { stdout }
+  })
+}
+
+test "the demo's plan catches a stuck loop by its turns, or by its cycle if it's slow" {
+  (gap, cause) = each(
+    (50ms, "arm went from plan to retry more than 3 times in one cycle"),
+    (200ms, "arm didn't finish the span from sense to sense within 1s, and was last at retry"),
+  )
+  on_bench(() => {
+    bench = Bench.new()
+    _ = start_permitted(bench)
+    _ = tasks.all(
+      () => {
+        bench.play("arm", ["sense"], 220ms, 1)
+        bench.play("arm", ["plan", "retry"], gap, 2s / (gap * 2))
+      },
+      () => bench.play("vision", ["grab", "track"], 100ms, 10),
+    )
+    expect bench.signals() == "permit hold stop" and status().starts_with("stop: {cause}")
   })
 }
 
