@@ -1,5 +1,5 @@
 #!/bin/sh
-# Checks a very large plan with the built program, $PROGRAM. It runs in an empty folder.
+# Checks very large plans with the built program, $PROGRAM. It runs in an empty folder.
 set -eu
 
 awk 'BEGIN {
@@ -12,3 +12,17 @@ awk 'BEGIN {
 }' > plan.json
 
 [ "$("$PROGRAM" check plan.json)" = "arm: 100,000 steps" ]
+
+# The last checkpoint also leads back to the second, and a span begins at each.
+awk 'BEGIN {
+  size = 100000
+  limits = "{\"from\":\"c%d\",\"to\":\"c%d\",\"min_ms\":1,\"max_ms\":5}"
+  printf "{\"pulse_ms\":20,\"hold_ms\":500,\"processes\":[{\"name\":\"arm\",\"start\":\"c0\",\"steps\":["
+  for (i = 0; i < size; i++) printf limits ",", i, (i + 1) % size
+  printf limits "],\"spans\":[", size - 1, 1
+  for (i = 0; i < size; i++) printf "%s" limits, i ? "," : "", i, (i + 5) % size
+  print "]}]}"
+}' > plan.json
+
+[ "$("$PROGRAM" check plan.json)" = "arm: 100,001 steps, 100,000 spans
+arm: no limit on the turns at c1" ]
