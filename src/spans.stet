@@ -19,11 +19,12 @@ pub spec fn opened_at(span: Span, path: [Visit]) -> MonotonicTime? {
 
 // The visit closes the span or drops it.
 spec fn ends(span: Span, visit: Visit) -> Bool {
-  visit.checkpoint == span.to or span.unless.has(visit.checkpoint)
+  visit.checkpoint == span.to or span.unless.any(name => name == visit.checkpoint)
 }
 
 // The visit closes no span too early, if it comes after this path.
 pub spec fn closes_none_early(process: Process, path: [Visit], next: Visit) -> Bool {
+  opaque
   every span in process.spans {
     if next.checkpoint == span.to and opened_at(span, path) is some(opened) {
       next.at - opened >= span.shortest
@@ -32,12 +33,35 @@ pub spec fn closes_none_early(process: Process, path: [Visit], next: Visit) -> B
 }
 
 pub spec fn has_overdue_span(process: Process, path: [Visit], now: MonotonicTime) -> Bool {
+  opaque
   any span in process.spans {
     opened_at(span, path) is some(opened) and now - opened > span.longest
   }
 }
 
+// Each span has a stopwatch that agrees with the path, and the deadline is the earliest of theirs.
+pub spec fn Spans.is_timing_of(self, process: Process, path: [Visit]) -> Bool {
+  opaque
+  @stopwatches.size == process.spans.size
+    and (every i in 0..@stopwatches.size {
+      @stopwatches[i].span == process.spans[i]
+        and @stopwatches[i].opened == opened_at(process.spans[i], path)
+    })
+    and is_earliest(@deadline, @stopwatches)
+}
+
+spec fn is_earliest(deadline: MonotonicTime, stopwatches: [Stopwatch]) -> Bool {
+  (every watch in stopwatches {
+    if watch.opened is some(opened) { deadline <= opened + watch.span.longest }
+  })
+    and (deadline == MonotonicTime.distant_future() or any watch in stopwatches {
+      watch.opened is some(opened) and deadline == opened + watch.span.longest
+    })
+}
+
 pub fn Spans.new(process: Process) -> Spans {
+  claim result.is_timing_of(process, [])
+
   Spans { stopwatches: process.spans.map(span => Stopwatch { span }) }
 }
 
@@ -54,10 +78,25 @@ pub fn Spans.closed_early_by(self, visit: Visit) -> (Span, Duration)? {
 }
 
 // Closes or drops the spans that end at the visit, and then opens those that begin there.
-pub fn Spans.pass(edit self, visit: Visit) {
+pub fn Spans.pass(
+  edit self,
+  visit: Visit,
+  process: ProofOnly<Process>,
+  path: ProofOnly<List<Visit>>,
+) {
+  proved require @is_timing_of(process, path)
+  claim @is_timing_of(process, path + [visit])
+
+  for edit watch in @stopwatches { watch.pass(visit) }
+  prove every i in 0..@stopwatches.size {
+    @stopwatches[i].span == process.spans[i]
+      and @stopwatches[i].opened == opened_at(process.spans[i], path + [visit])
+  }
+
   @deadline = MonotonicTime.distant_future()
-  for edit watch in @stopwatches {
-    watch.pass(visit)
+  for i, watch in @stopwatches {
+    invariant is_earliest(@deadline, @stopwatches[..i])
+
     if watch.deadline() is some(deadline) { @deadline = min(@deadline, deadline) }
   }
 }
@@ -68,7 +107,15 @@ pub fn Spans.first_due(self) -> Span? {
 }
 
 fn Stopwatch.pass(edit self, visit: Visit) {
-  if visit.checkpoint == @span.to or @span.unless.has(visit.checkpoint) { @opened = none }
+  claim @span == old @span
+  claim every path: [Visit] {
+    if old @opened == opened_at(@span, path) { @opened == opened_at(@span, path + [visit]) }
+  }
+
+  if visit.checkpoint == @span.to or @span.unless.any(name => name == visit.checkpoint) {
+    @opened = none
+  }
+
   if visit.checkpoint == @span.from and @opened is none { @opened = visit.at }
 }
 

@@ -30,6 +30,7 @@ pub type Tracker {
   claim every i in 1..@path.size { is_legal_step(@process, @path[i - 1], @path[i]) }
   claim @progress.starts == min(2, @path.count(visit => visit.checkpoint == @process.start))
   claim if @last is some(visit) { is_longest_wait(@process, visit.checkpoint, @longest_wait) }
+  claim @turns.is_count_of(@process, @path) and @spans.is_timing_of(@process, @path)
 
 // The plan has this step, and its time is within the step's limits.
 pub spec fn is_legal_step(process: Process, from: Visit, to: Visit) -> Bool {
@@ -75,8 +76,8 @@ pub fn Tracker.advance(edit self, visit: Visit) -> Cause? {
 
   if @broken_rule(visit) is some(cause) { return cause }
   if @broken_limit(visit) is some(cause) { return cause }
-  if @last is some(last) { @turns.count(last.checkpoint, visit.checkpoint) }
-  @spans.pass(visit)
+  @turns.count(@last, visit, proof_only(@process), @path)
+  @spans.pass(visit, proof_only(@process), @path)
   if visit.checkpoint == @process.start {
     @progress = if @progress is :before_start { :in_first_cycle } else { :cycled }
   }
@@ -147,6 +148,10 @@ fn Tracker.broken_rule(self, visit: Visit) -> Cause? {
 
 // Returns the limit on turns, or else on a span, that a legal step breaks.
 fn Tracker.broken_limit(self, visit: Visit) -> Cause? {
+  claim (result is none)
+    == (has_turn_left(@process, @path, visit) and closes_none_early(@process, @path, visit))
+  claim result is none | some(:too_many_turns(_) | :span_too_early(_))
+
   last = try @last
   if @turns.used_up(last.checkpoint, visit.checkpoint) is some(step) {
     return :too_many_turns(ExtraTurn { process: @process.name, step })

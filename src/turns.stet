@@ -20,6 +20,7 @@ spec fn takes(step: Step, path: [Visit], next: Visit) -> Bool {
 
 // The visit isn't a turn too many, if it comes after this path.
 pub spec fn has_turn_left(process: Process, path: [Visit], next: Visit) -> Bool {
+  opaque
   every step in process.steps {
     if step.max_turns is some(limit) and takes(step, path, next) {
       turns_taken(step, process.start, path) < limit
@@ -27,7 +28,23 @@ pub spec fn has_turn_left(process: Process, path: [Visit], next: Visit) -> Bool 
   }
 }
 
+// Each step with a limit has a counter, which has that step's turns on the path.
+pub spec fn Turns.is_count_of(self, process: Process, path: [Visit]) -> Bool {
+  opaque
+  @start == process.start
+    and (every step in process.steps {
+      step.max_turns is none or any counter in @counters { counter.step == step }
+    })
+    and every counter in @counters {
+      process.steps.has(counter.step)
+        and counter.step.max_turns == counter.limit
+        and counter.taken == turns_taken(counter.step, @start, path)
+    }
+}
+
 pub fn Turns.new(process: Process) -> Turns {
+  claim result.is_count_of(process, [])
+
   counters = process.steps.filter_map(step => Counter { step, limit: try step.max_turns })
   Turns { start: process.start, counters }
 }
@@ -39,8 +56,19 @@ pub fn Turns.used_up(self, from: Text, to: Text) -> Step? {
   )?.step
 }
 
-// Counts a step. Reaching the start begins every count again.
-pub fn Turns.count(edit self, from: Text, to: Text) {
+// Counts the step from the last visit, if there was one. Reaching the start begins every count
+// again.
+pub fn Turns.count(
+  edit self,
+  last: Visit?,
+  next: Visit,
+  process: ProofOnly<Process>,
+  path: ProofOnly<List<Visit>>,
+) {
+  proved require @is_count_of(process, path) and last == path.last()
+  claim @is_count_of(process, path + [next])
+
+  (from, to) = ((last else return).checkpoint, next.checkpoint)
   for edit counter in @counters {
     if to == @start { counter.taken = 0 } else if counter.is_for(from, to) { counter.taken += 1 }
   }
