@@ -30,6 +30,7 @@ pub type Tracker {
   claim every i in 1..@path.size { is_legal_step(@process, @path[i - 1], @path[i]) }
   claim @progress.starts == min(2, @path.count(visit => visit.checkpoint == @process.start))
   claim if @last is some(visit) { is_longest_wait(@process, visit.checkpoint, @longest_wait) }
+  claim has_kept_limits(@process, @path)
   claim @turns.is_count_of(@process, @path) and @spans.is_timing_of(@process, @path)
 
 // The plan has this step, and its time is within the step's limits.
@@ -54,6 +55,14 @@ pub spec fn may_extend(process: Process, path: [Visit], next: Visit) -> Bool {
   may_follow(process, path.last(), next)
     and has_turn_left(process, path, next)
     and closes_none_early(process, path, next)
+}
+
+// No visit on the path was a turn too many, or closed a span too early.
+spec fn has_kept_limits(process: Process, path: [Visit]) -> Bool {
+  opaque
+  every i in 0..path.size {
+    has_turn_left(process, path[..i], path[i]) and closes_none_early(process, path[..i], path[i])
+  }
 }
 
 spec fn is_longest_wait(process: Process, from: Text, wait: Duration) -> Bool {

@@ -7,7 +7,9 @@ data Counter { step: Step, limit: Count, taken: Int = 0 }
 pub type Turns { start: Text, counters: List<Counter> }
 
 // How often the path has taken the step since its last visit to the start.
-spec fn turns_taken(step: Step, start: Text, path: [Visit]) -> Int {
+pub spec fn turns_taken(step: Step, start: Text, path: [Visit]) -> Int {
+  claim result >= 0
+
   last = path.last() else return 0
   if last.checkpoint == start { return 0 }
   before = path[..path.size - 1]
