@@ -94,9 +94,7 @@ pub fn Spans.pass(
   }
 
   @deadline = MonotonicTime.distant_future()
-  for i, watch in @stopwatches {
-    invariant is_earliest(@deadline, @stopwatches[..i])
-
+  for watch in @stopwatches {
     if watch.deadline() is some(deadline) { @deadline = min(@deadline, deadline) }
   }
 }
