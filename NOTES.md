@@ -22,6 +22,8 @@ None.
 9. No permit rests on a span that closed too early, or on a turn too many.
 10. If `check` gives no warning, no process can keep the permit forever without returning to its
     start.
+11. A mark never makes a checkpoint that's out of order legal.
+12. A plan with no marks is judged and recorded just as it was before there were marks.
 
 ## Other rules that a user would notice
 - A start doesn't count as a reset, since a kill just after a violation loses its record.
@@ -38,6 +40,14 @@ None.
 - The cause of `too_many_turns` has `process` and `step`. That of `span_too_early` has `process`,
   `span` and `took_ms`, and that of `span_overdue` has `process`, `span` and `last`, the last legal
   checkpoint. A recorded span always has `unless`, even if it's empty.
+- A mark is no sign of life. It starts and moves no deadline, a step is timed from the checkpoint
+  before it, and a cause's `from` or `last` is never a mark. One that comes after a deadline finds it
+  missed.
+- On its way in, a mark is a checkpoint like any other. It counts toward `max_backlog`, a dropped one
+  is `lost_checkpoints`, and it's only kept from a reset until a violation.
+- A name that's only another process's mark is judged and kept as a checkpoint.
+- In a record's `recent`, entries with the same time are in the plan's order of processes, and a
+  process's own checkpoints and marks are in the order that they came.
 - Anyone who can reach the port may send a process's checkpoints, so a leftover copy of a process
   can keep the permit going after the real one has died.
 - A message that names no known process is a violation, so stray traffic on the port stops the robot.
@@ -75,6 +85,8 @@ None.
 - After those, it's refused for the process's first span that has a mistake. In order, these are a
   checkpoint that the process lacks, an earlier span's `from` and `to`, no path of one step or more
   that avoids arriving in `unless`, and a `max_ms` below the least sum of `min_ms` on such a path.
+- Last, it's refused for the process's first mark that a step names, or else that repeats an earlier
+  mark. A span that names a mark is refused before that, as naming a checkpoint that the process lacks.
 - `check` warns of a loop that can be reached from the start, avoids it, and has no step with
   `max_turns`. It names the first `from` written that's on one. Only a span from start to start with
   nothing in `unless` silences that, even if another span bounds the loop. `run` gives no warning.
