@@ -42,4 +42,9 @@ pub fn plan() -> Plan {
   Plan { pulse_interval: 2ms, hold_time: 6ms, max_lag: 24h, processes: [arm(), pump()] }
 }
 
+// Here the arm has two marks, and the pump has none.
+pub fn plan_with_marks() -> Plan {
+  Plan { ..plan(), processes: [Process { ..arm(), marks: ["log_flush", "pedal"] }, pump()] }
+}
+
 pub fn at(time: Duration) -> MonotonicTime { MonotonicTime.distant_past() + time }

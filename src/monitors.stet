@@ -217,8 +217,8 @@ fn Monitor.unready(self) -> List<Text> {
 }
 
 pub fn Monitor.hear(edit self, message: Message, now: MonotonicTime) {
-  // A message is a violation just when it's off its process's path or over its limits, or comes
-  // after any deadline or a hold-up.
+  // A message is a violation just when it comes after any deadline or a hold-up, or it isn't a mark
+  // and is off its process's path or over its limits.
   claim if old @latch is :armed {
     if now - @caught_up <= @max_lag
         and not is_standby_over(old self, now)
@@ -229,10 +229,12 @@ pub fn Monitor.hear(edit self, message: Message, now: MonotonicTime) {
     }
   }
 
-  // A legal checkpoint is added to the path of its own process, and to no other.
+  // A legal checkpoint is added to the path of its own process, and to no other. A mark changes no
+  // process at all.
   claim if @latch is :armed and message is :checkpoint(process, checkpoint) {
     every i in 0..@trackers.size {
-      if (old @trackers).find_where(tracker => tracker.process.name == process) == i {
+      if (old @trackers).find_where(tracker => tracker.process.name == process) == i
+          and not (old @trackers)[i].process.marks.has(checkpoint) {
         @trackers[i].path == (old @trackers)[i].path + [Visit { checkpoint, at: now }]
       } else {
         @trackers[i] == (old @trackers)[i]
@@ -251,16 +253,19 @@ spec fn is_legal(all: [Tracker], message: Message, now: MonotonicTime) -> Bool {
   not all.any(tracker => tracker.is_overdue(now))
     and message is :checkpoint(process, checkpoint)
     and all.find_where(tracker => tracker.process.name == process) is some(i)
-    and may_extend(all[i].process, all[i].path, Visit { checkpoint, at: now })
+    and (all[i].process.marks.has(checkpoint)
+      or may_extend(all[i].process, all[i].path, Visit { checkpoint, at: now }))
 }
 
-// Passes a message to the tracker of its process, and returns any rule that it breaks.
+// Passes a message to the tracker of its process, and returns any rule that it breaks. A tracker
+// never hears of a mark, so the process carries on from where it was.
 fn follow(edit all: List<Tracker>, message: Message, now: MonotonicTime) -> Cause? {
   match message {
     :unreadable(excerpt) => :unreadable_message(UnreadableMessage { excerpt })
     :checkpoint(process, checkpoint) => {
       index = all.find_where(tracker => tracker.process.name == process)
         else return :unknown_process(UnknownCheckpoint { process, checkpoint })
+      if all[index].process.marks.has(checkpoint) { return none }
       all[index].advance(Visit { checkpoint, at: now })
     }
   }

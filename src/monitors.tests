@@ -188,7 +188,40 @@ test "a cycle that's too short earns no permit, and a reset forgets the open spa
   expect monitor.signal(at(113ms)) is :permit and monitor.signal(at(113_001us)) is not :permit
 }
 
-// A slow model, which keeps no state but the checkpoints since the reset.
+test "a mark is legal anywhere, and its process carries on from where it was" {
+  (next, time, cause) = each(
+    ("arm plan", 6ms, "none"),
+    ("arm plan", 9ms, "none"),
+    ("arm plan", 5999us, "arm went from sense to plan in 1.999ms, under the shortest time of 2ms"),
+    ("arm move", 6ms, "arm went from sense to move, and not to plan"),
+    ("arm sense", 6ms, "arm went from sense to sense, and not to plan"),
+    ("pump pedal", 6ms, "pump went from tick to pedal, and not to tick"),
+  )
+  var monitor = permitted(fixtures.plan_with_marks())
+  monitor.hear_all([("arm pedal", 4ms), ("arm pedal", 4ms), ("arm log_flush", 5ms), (next, time)])
+  expect monitor.cause() == cause
+}
+
+test "a process that only sends marks misses its deadline" {
+  var monitor = permitted(fixtures.plan_with_marks())
+  monitor.hear_all([("arm pedal", 6ms), ("arm pedal", 9ms)])
+  expect monitor.signal(at(9ms)) is :permit and monitor.next_change(at(9ms)) == at(9001us)
+  monitor.hear_all([("arm pedal", 9001us)])
+  expect monitor.cause() == "arm didn't reach plan within 5ms of sense"
+}
+
+test "marks before the first checkpoint start no deadline and earn nothing" {
+  var monitor = Monitor.new(fixtures.plan_with_marks())
+  monitor.reset(at(0ms))
+  monitor.hear_all([("arm pedal", 0ms), ("arm pedal", 1h)])
+  expect monitor.signal(at(1h)) is :standby and monitor.next_change(at(1h)) is none
+
+  (next, cause) = each(("arm move", "none"), ("pump pedal", "pump has no checkpoint called pedal"))
+  monitor.hear_all([(next, 1h)])
+  expect monitor.cause() == cause
+}
+
+// A slow model, which keeps no state but the checkpoints since the reset. It leaves the marks out.
 data Logged { process: Process, checkpoint: Text, time: Duration }
 
 fn visits_of(log: [Logged], process: Process) -> List<Logged> {
@@ -341,6 +374,17 @@ test "and with any spans" (drawn: [DrawnSpan; 3], spare: Gap, actions: List<(Gap
   compare_with_model(plan, actions)
 }
 
+// Where there's no action, the arm sends a mark. Its checkpoint `move` is one of the pump's marks.
+test "and with marks" (drawn: [DrawnSpan; 2], actions: List<(Gap, Action?)>) {
+  spans = drawn.map(span => span.span())
+  arm = Process { ..fixtures.retrying_arm(max_turns: 2), spans, marks: ["pedal", "dance"] }
+  processes = [arm, Process { ..fixtures.pump(), marks: ["move"] }]
+  compare_with_model(
+    Plan { ..fixtures.plan(), max_lag: each(24h, 8ms), max_standby: each(none, 9ms), processes },
+    actions.map(((gap, action)) => (gap, action else :arm_sends(:dance))),
+  )
+}
+
 fn compare_with_model(plan: Plan, actions: [(Gap, Action)]) {
   var reset_time = 0ms
   var monitor = permitted(plan), time = 4ms, caught_up = 0ms, blame: Text? = none, stop_time = 0ms
@@ -375,7 +419,7 @@ fn compare_with_model(plan: Plan, actions: [(Gap, Action)]) {
         blame = `{"rule":"held_up","took_ms":` + "{(time - caught_up).ms()},\"max_ms\":8\}"
       } else if missed.sorted_by(deadline => deadline.due).first() is some(first) {
         blame = first.blame
-      } else if next is some(entry) {
+      } else if next is some(entry) and not entry.process.marks.has(entry.checkpoint) {
         if model_broken_rule(log, entry) is some(rule) {
           facts = if rule == "span_too_early" { model_short_span(log, entry) } else { none }
           blame = blaming(entry.process, rule) + (facts else "")

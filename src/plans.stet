@@ -30,7 +30,13 @@ pub data Span {
 } where shortest <= longest, "min_ms is above max_ms"
 
 // A cycle runs from `start` back to `start`.
-pub data Process { name: Name, start: Name, steps: List<Step>, spans: List<Span> = [] }
+pub data Process {
+  name: Name,
+  start: Name,
+  steps: List<Step>,
+  spans: List<Span> = [],
+  marks: List<Name> = [],  // what it may send from anywhere, without moving on
+}
 
 pub data Plan {
   pulse_interval: PositiveTime,
