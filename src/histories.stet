@@ -1,14 +1,25 @@
-// The latest checkpoints of each process. Each has its own share, so that a fast process can't
-// push out the last words of one that has gone silent.
+// The latest checkpoints and marks of each process. Each has its own share of both, so that neither
+// a fast process nor a chatty mark can push out the last words of one that has gone silent.
 import ./messages { Message }
 import ./plans { Name, Plan }
 
-pub data Heard { process: Text, checkpoint: Text, at: MonotonicTime }
+// `number` counts up as messages arrive, since two can have the same time.
+pub data Heard { process: Text, checkpoint: Text, at: MonotonicTime, number: Int }
 
-pub type History { share: Int, by_process: Map<Name, Deque<Heard>> }
+// What has been kept of one process.
+data Recent {
+  mark_names: Frozen<Set<Text>>,
+  checkpoints: Deque<Heard> = Deque(),
+  marks: Deque<Heard> = Deque(),
+}
+
+pub type History { share: Int, by_process: Map<Name, Recent>, added: Int = 0 }
 
 pub fn History.new(plan: Plan) -> History {
-  by_process = Map.of(plan.processes, process => (process.name, Deque<Heard>()))
+  by_process = Map.of(plan.processes, process => {
+    (process.name, Recent { mark_names: Frozen.of(Set<Text>.of(process.marks)) })
+  })
+
   History { share: plan.history, by_process }
 }
 
@@ -16,21 +27,36 @@ pub fn History.new(plan: Plan) -> History {
 pub fn History.add(edit self, message: Message, at: MonotonicTime) {
   :checkpoint(process, checkpoint) = message else return
   edit recent = @by_process.get(process) else return
-  if recent.size == @share { recent.pop_front() }
-  recent.push_back(Heard { process, checkpoint, at })
+  edit kept = if recent.mark_names.value.has(checkpoint) {
+    recent.marks
+  } else {
+    recent.checkpoints
+  }
+
+  if kept.size == @share { kept.pop_front() }
+  kept.push_back(Heard { process, checkpoint, at, number: @added })
+  @added += 1
 }
 
-// Returns all that has been kept, and starts afresh. No checkpoint is copied.
+// Returns all that has been kept, and starts afresh. No checkpoint or mark is copied.
 pub fn History.hand_over(edit self) -> History {
-  fresh = Map.of(@by_process.keys(), process => (process, Deque<Heard>()))
-  History { share: @share, by_process: replace(edit @by_process, fresh) }
+  var fresh = History { share: @share, by_process: Map() }
+  for process, recent in @by_process {
+    fresh.by_process[process] = Recent { mark_names: recent.mark_names }
+  }
+
+  replace(edit self, fresh)
 }
 
-// Returns the checkpoints of all the processes, oldest first.
+// Returns the checkpoints and marks of all the processes, oldest first. A tie goes by the plan's
+// order of processes, and then by arrival.
 pub fn History.timeline(self) -> List<Heard> {
   var timeline = List<Heard>()
   for _, recent in @by_process {
-    for heard in recent { timeline.push(heard) }
+    first = timeline.size
+    for heard in recent.checkpoints { timeline.push(heard) }
+    for heard in recent.marks { timeline.push(heard) }
+    timeline[first..].sort_by(heard => heard.number)
   }
 
   timeline.sort_by(heard => heard.at)

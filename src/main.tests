@@ -870,6 +870,50 @@ test "check counts the spans, and warns of a loop that has no limit" {
   })
 }
 
+const two_marks = `, "marks": ["log_flush", "pedal"]`
+
+// Returns what the first record has in `recent`, in the form that it was sent.
+fn saved_messages() -> List<Text> {
+  json.parse(saved_records()[0]).at("recent").items().map(entry => {
+    "{entry.at("process").text()} {entry.at("checkpoint").text()}"
+  })
+}
+
+test "marks keep the permit, excuse no skipped checkpoint, and are saved among the checkpoints" {
+  on_bench(() => {
+    bench = Bench.new()
+    start_arm(bench, with_setting(retry_plan(on_arm: two_marks), `"history": 3`).utf8_lossy())
+    bench.play("arm", ["pedal", "plan", "pedal", "move", "log_flush", "sense"], 10ms, 2)
+    bench.play("arm", ["pedal"], 0ms, 100)
+    wait(1ms)
+    expect bench.signals() == "permit"
+
+    bench.play("arm", ["log_flush", "move", "pedal"], 0ms, 1)
+    wait(1s)
+    expect bench.signals() == "hold stop"
+    expect saved_cause()
+      == `{"rule":"out_of_order","process":"arm","from":"sense","to":"move","expected":["plan"]}`
+    expect saved_messages()
+      == ["arm move", "arm sense", "arm pedal", "arm pedal", "arm log_flush", "arm move"]
+  })
+}
+
+test "marks that keep coming put off neither a step's deadline nor a span's" {
+  (max_ms, gaps, cause) = each(
+    (40, 4, "arm didn't reach plan within 40ms of sense"),
+    (400, 38, "arm didn't finish the span from sense to sense within 210ms, and was last at sense"),
+  )
+  on_bench(() => {
+    bench = Bench.new()
+    plan = retry_plan(on_arm: cycle_span + two_marks).replace(": 40", ": {max_ms}")
+    start_arm(bench, plan)
+    bench.play("arm", ["pedal"], 4900us, gaps)
+    expect bench.signals() == "permit"
+    bench.play("arm", ["pedal"], 5ms, 200)
+    expect bench.signals().ends_with("hold stop") and status().starts_with("stop: {cause}")
+  })
+}
+
 test "the demo's plan catches a stuck loop by its turns, or by its cycle if it's slow" {
   (gap, cause) = each(
     (50ms, "arm went from plan to retry more than 3 times in one cycle"),
@@ -886,6 +930,32 @@ test "the demo's plan catches a stuck loop by its turns, or by its cycle if it's
       () => bench.play("vision", ["grab", "track"], 100ms, 10),
     )
     expect bench.signals() == "permit hold stop" and status().starts_with("stop: {cause}")
+  })
+}
+
+test "processes may send their marks at once, from the reset on, but not each other's" {
+  on_bench(() => {
+    plan = demo_plan
+      .replace(`"start": "sense"`, `"start": "sense"` + two_marks)
+      .replace(`"start": "grab"`, `"start": "grab", "marks": ["pedal", "move"]`)
+    write_file("plan.json", plan)
+    bench = Bench.new()
+    _ = start_watchdog()
+    expect reset().exit_code == 0
+    bench.send("arm pedal")
+    _ = tasks.all(
+      () => bench.behave(),
+      () => bench.play("arm", ["pedal", "log_flush"], 5ms, 30),
+      () => bench.play("vision", ["pedal", "move"], 3ms, 50),
+    )
+    expect bench.signals() == "stop standby permit"
+
+    bench.send("vision log_flush")
+    wait(10ms)
+    expect status().starts_with("hold: vision went from track to log_flush, and not to grab")
+    saved = saved_messages()
+    expect saved.count(message => message.starts_with("arm")) == 6 + 50
+    expect saved.count(message => message.starts_with("vision")) == 5 + 50
   })
 }
 

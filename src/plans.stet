@@ -41,7 +41,7 @@ pub data Process {
 pub data Plan {
   pulse_interval: PositiveTime,
   hold_time: PositiveTime,  // from a violation to the stop
-  history: Count = 50,      // how many checkpoints of each process go in a record
+  history: Count = 50,  // how many checkpoints of each process go in a record, and as many marks
   // Finding this many checkpoints waiting in a row is a violation, since they're being timed late.
   max_backlog: Count = 200,
   max_lag: PositiveTime = 50ms,  // how long the watchdog may go without finding its socket empty
