@@ -872,6 +872,38 @@ test "check counts the spans, and warns of a loop that has no limit" {
 
 const two_marks = `, "marks": ["log_flush", "pedal"]`
 
+// Like `retry_plan`, but with no loop.
+fn three_step_plan(on_arm: Str) -> Text {
+  `
+    {"pulse_ms": 20, "hold_ms": 500, "processes": [{"name": "arm", "start": "sense", "steps": [
+      {"from": "sense", "to": "plan", "min_ms": 10, "max_ms": 40},
+      {"from": "plan", "to": "move", "min_ms": 10, "max_ms": 40},
+      {"from": "move", "to": "sense", "min_ms": 10, "max_ms": 40}] ON_ARM}]}
+    `.replace(" ON_ARM", on_arm)
+}
+
+test "neither check nor run accepts a mistake in a mark, or a span that names one" {
+  to_move = `, "spans": [{"from": "sense", "to": "move", "min_ms": 0, "max_ms": `
+  (on_arm, reason): (Text, Str) = each(
+    (`, "marks": ["sense"]`, "the mark sense is also a checkpoint"),
+    (`, "marks": ["pedal", "move", "pedal"]`, "the mark move is also a checkpoint"),
+    (`, "marks": ["pedal", "pedal", "move"]`, "the mark pedal is listed twice"),
+    (
+      to_move + `15}], "marks": ["move"]`,
+      "the span from sense to move takes at least 20ms, over its longest time of 15ms",
+    ),
+    (
+      to_move + `80, "unless": ["pedal"]}], "marks": ["pedal"]`,
+      "the span from sense to move names pedal, which isn't one of its checkpoints",
+    ),
+  )
+  on_bench(() => {
+    write_file("plan.json", three_step_plan(on_arm))
+    expect run_command(each("check plan.json", run_arguments))
+      == CommandResult { exit_code: 2, stderr: "watchdog: plan.json: arm: {reason}\n" }
+  })
+}
+
 // Returns what the first record has in `recent`, in the form that it was sent.
 fn saved_messages() -> List<Text> {
   json.parse(saved_records()[0]).at("recent").items().map(entry => {

@@ -94,9 +94,8 @@ pub fn parse(source: [u8]) -> Plan {
       fail InvalidPlan { reason: "{process.name} is listed twice" }
     }
 
-    if (process.mistake() else process.span_mistake()) is some(mistake) {
-      fail InvalidPlan { reason: "{process.name}: {mistake}" }
-    }
+    mistake = process.mistake() else process.span_mistake() else process.mark_mistake()
+    if mistake is some(reason) { fail InvalidPlan { reason: "{process.name}: {reason}" } }
   }
 
   plan
@@ -174,6 +173,19 @@ fn Process.span_mistake(self) -> Text? {
     if least > span.longest {
       return "{subject} takes at least {least}, over its longest time of {span.longest}"
     }
+  }
+
+  none
+}
+
+// Finds the first mark that's ambiguous.
+fn Process.mark_mistake(self) -> Text? {
+  if @marks.is_empty() { return none }
+  checkpoints = Set<Text>.of(@steps.flat_map(step => [step.from, step.to]))
+  var listed = Set<Text>()
+  for mark in @marks {
+    if checkpoints.has(mark) { return "the mark {mark} is also a checkpoint" }
+    if not listed.add(mark) { return "the mark {mark} is listed twice" }
   }
 
   none

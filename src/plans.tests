@@ -254,6 +254,40 @@ test "a span is refused just when no walk closes it in time" (
   }
 }
 
+// The arm goes between `a` and `b`.
+fn arm_with_marks(marks: [Text], spans: [Text] = []) -> Text {
+  fields = "\"marks\":{json.encode(copy marks)},\"spans\":[{spans.join(",")}]"
+  arm([step("a", "b"), step("b", "a")]).replace(`"steps"`, "{fields},\"steps\"")
+}
+
+test "marks are optional, and their names have the form of a checkpoint's" {
+  expect parse(plan_of([arm_with_marks([])]))
+    == parse(plan_of([arm([step("a", "b"), step("b", "a")])]))
+  expect parse(plan_of([arm_with_marks(["pedal", "A"])])).processes[0].marks == ["pedal", "A"]
+  expect refusal(plan_of([arm_with_marks([each("", "b c", "é")])])).contains("must be one word")
+}
+
+test "the mark that's named is the first that's a checkpoint or a repeat" (drawn: List<Spot>) {
+  marks: List<Text> = drawn.map(spot => spot.name)
+  mistakes = List.filled_by(marks.size, i => i).filter_map(i => {
+    if marks[i] is "a" | "b" { return "arm: the mark {marks[i]} is also a checkpoint" }
+    if marks[..i].has(marks[i]) { "arm: the mark {marks[i]} is listed twice" } else { none }
+  })
+
+  expect refusal(plan_of([arm_with_marks(marks)])) == (mistakes.first() else "accepted")
+}
+
+test "a mark's mistake comes after its own process's others, and before the next process's" {
+  with_mark = each(span("pedal", "a"), span("a", "pedal"), span("a", "b", unless: ["pedal"]))
+  expect refusal(plan_of([arm_with_marks(["a", "pedal"], [with_mark])]))
+    .ends_with("names pedal, which isn't one of its checkpoints")
+
+  dead_end = arm_with_marks(["c"]).replace(`"to":"a"`, `"to":"c"`)
+  expect refusal(plan_of([dead_end])) == "arm: no step leaves c"
+  expect refusal(plan_of([arm_with_marks(["b"]), dead_end.replace("\"arm", "\"vision")]))
+    == "arm: the mark b is also a checkpoint"
+}
+
 test "a damaged plan is read or refused, without a panic" (position: u16, new_byte: u8?) {
   var source = plan_of([arm([step("a", "b"), step("b", "a")])]).into_bytes()
   index = Int(position) % source.size
