@@ -83,6 +83,10 @@ fn check(file: cli.File) -> u8 {
       counts.add(", {process.spans.size.with_noun("span", "spans")}")
     }
 
+    if not process.marks.is_empty() {
+      counts.add(", {process.marks.size.with_noun("mark", "marks")}")
+    }
+
     Console.print("{process.name}: {counts}")
     if loops.first_unlimited(process) is some(checkpoint) {
       Console.print("{process.name}: no limit on the turns at {checkpoint}")

@@ -882,6 +882,26 @@ fn three_step_plan(on_arm: Str) -> Text {
     `.replace(" ON_ARM", on_arm)
 }
 
+test "check counts the marks last, and they make no difference to its warning" {
+  one_span = `, "spans": [{"from": "sense", "to": "sense", "min_ms": 30, "max_ms": 200}]`
+  one_mark = `, "marks": ["pedal"]`
+  (plan, stdout): (Text, Text) = each(
+    (
+      with_vision(retry_plan(on_arm: one_span + two_marks), `, "marks": []`),
+      "arm: 5 steps, 1 span, 2 marks\nvision: 2 steps\n",
+    ),
+    (
+      with_vision(three_step_plan(one_mark), `, "marks": ["pedal", "move"]`),
+      "arm: 3 steps, 1 mark\nvision: 2 steps, 2 marks\n",
+    ),
+    (retry_plan(on_arm: one_mark), "arm: 5 steps, 1 mark\narm: no limit on the turns at plan\n"),
+  )
+  on_bench(() => {
+    write_file("plan.json", plan)
+    expect run_command("check plan.json") == CommandResult { stdout }
+  })
+}
+
 test "neither check nor run accepts a mistake in a mark, or a span that names one" {
   to_move = `, "spans": [{"from": "sense", "to": "move", "min_ms": 0, "max_ms": `
   (on_arm, reason): (Text, Str) = each(

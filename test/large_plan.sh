@@ -26,3 +26,17 @@ awk 'BEGIN {
 
 [ "$("$PROGRAM" check plan.json)" = "arm: 100,001 steps, 100,000 spans
 arm: no limit on the turns at c1" ]
+
+# The ring again, with as many marks as steps.
+awk 'BEGIN {
+  size = 100000
+  printf "{\"pulse_ms\":20,\"hold_ms\":500,\"processes\":[{\"name\":\"arm\",\"start\":\"c0\",\"steps\":["
+  for (i = 0; i < size; i++) {
+    printf "%s{\"from\":\"c%d\",\"to\":\"c%d\",\"min_ms\":0,\"max_ms\":5}", i ? "," : "", i, (i + 1) % size
+  }
+  printf "],\"marks\":["
+  for (i = 0; i < size; i++) printf "%s\"m%d\"", i ? "," : "", i
+  print "]}]}"
+}' > plan.json
+
+[ "$("$PROGRAM" check plan.json)" = "arm: 100,000 steps, 100,000 marks" ]
