@@ -2,7 +2,7 @@
 // own, so each call is given the time.
 import ./causes { Backlog, Cause, Lag, LongStandby, Loss, UnknownCheckpoint, UnreadableMessage }
 import ./messages { Message }
-import ./plans { Plan, PositiveTime }
+import ./plans { Plan, PositiveTime, is_mark }
 import ./trackers { Tracker, Visit, may_extend }
 
 // What the robot is told. Only `permit` lets it move. `standby` lasts from a reset until every
@@ -234,7 +234,7 @@ pub fn Monitor.hear(edit self, message: Message, now: MonotonicTime) {
   claim if @latch is :armed and message is :checkpoint(process, checkpoint) {
     every i in 0..@trackers.size {
       if (old @trackers).find_where(tracker => tracker.process.name == process) == i
-          and not (old @trackers)[i].process.marks.has(checkpoint) {
+          and not is_mark((old @trackers)[i].process, checkpoint) {
         @trackers[i].path == (old @trackers)[i].path + [Visit { checkpoint, at: now }]
       } else {
         @trackers[i] == (old @trackers)[i]
@@ -253,7 +253,7 @@ spec fn is_legal(all: [Tracker], message: Message, now: MonotonicTime) -> Bool {
   not all.any(tracker => tracker.is_overdue(now))
     and message is :checkpoint(process, checkpoint)
     and all.find_where(tracker => tracker.process.name == process) is some(i)
-    and (all[i].process.marks.has(checkpoint)
+    and (is_mark(all[i].process, checkpoint)
       or may_extend(all[i].process, all[i].path, Visit { checkpoint, at: now }))
 }
 
@@ -265,7 +265,7 @@ fn follow(edit all: List<Tracker>, message: Message, now: MonotonicTime) -> Caus
     :checkpoint(process, checkpoint) => {
       index = all.find_where(tracker => tracker.process.name == process)
         else return :unknown_process(UnknownCheckpoint { process, checkpoint })
-      if all[index].process.marks.has(checkpoint) { return none }
+      if all[index].process.marks.any(mark => mark == checkpoint) { return none }
       all[index].advance(Visit { checkpoint, at: now })
     }
   }

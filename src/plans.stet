@@ -74,6 +74,17 @@ pub fn is_name(text: Str) -> Bool {
   not text.is_empty() and text.bytes.all(byte => byte is '!'..='~')
 }
 
+pub spec fn is_mark(process: Process, name: Text) -> Bool {
+  any mark in process.marks { mark == name }
+}
+
+// No step names a mark.
+pub spec fn has_marks_apart(process: Process) -> Bool {
+  every step in process.steps {
+    not is_mark(process, step.from) and not is_mark(process, step.to)
+  }
+}
+
 // Unknown fields are refused, so that a misspelled limit can't go unnoticed.
 pub fn parse(source: [u8]) -> Plan {
   // The plan is used just as it was written, and each name means one process.
@@ -85,6 +96,11 @@ pub fn parse(source: [u8]) -> Plan {
     every j in 0..result.processes.size {
       every i in 0..j { result.processes[i].name != result.processes[j].name }
     }
+  }
+
+  // No checkpoint can pass for a mark, which would be legal anywhere.
+  claim if succeeds {
+    every process in result.processes { has_marks_apart(process) }
   }
 
   plan = json.decode_strict<Plan>(source) catch e { fail InvalidPlan { reason: "{e}" } }
@@ -180,6 +196,8 @@ fn Process.span_mistake(self) -> Text? {
 
 // Finds the first mark that's ambiguous.
 fn Process.mark_mistake(self) -> Text? {
+  claim if result is none { has_marks_apart(self) }
+
   if @marks.is_empty() { return none }
   checkpoints = Set<Text>.of(@steps.flat_map(step => [step.from, step.to]))
   var listed = Set<Text>()

@@ -1,7 +1,7 @@
 // What a permit must never rest on. These claims go by the checkpoints alone, and not by how spans
 // are timed or turns are counted, so that a slip in those rules can't hide in both.
 import ./monitors { Monitor }
-import ./plans { Span, Step }
+import ./plans { Span, Step, has_marks_apart, is_mark }
 import ./spans { opened_at }
 import ./trackers { Tracker, Visit }
 import ./turns { turns_taken }
@@ -63,6 +63,49 @@ pub proof fn no_turn_too_many(tracker: Tracker, step: Step, first: Int, last: In
     no_turn_too_many(tracker, step, first, last - 1)
     all_are_counted(step, tracker.process.start, tracker.path, first, last - 1)
   }
+}
+
+// A mark never costs a permit that's standing. Unless it finds a violation, it leaves the monitor
+// as it was, so no number of marks moves a deadline or changes how anything later is judged.
+pub proof fn no_mark_leaves_a_trace(
+  monitor: Monitor,
+  process: Text,
+  mark: Text,
+  now: MonotonicTime,
+) {
+  require tracker_of(monitor, process) is some(tracker) and is_mark(tracker.process, mark)
+  claim if monitor.signal(now) is :permit { after_hearing(monitor, process, mark, now) == monitor }
+  claim after_hearing(monitor, process, mark, now) == monitor
+    or after_hearing(monitor, process, mark, now).latch is :tripped(_)
+}
+
+// A checkpoint that's out of order is still a violation after a mark. `plans.parse` only accepts a
+// process that has its marks apart.
+pub proof fn no_mark_excuses_a_wrong_turn(
+  monitor: Monitor,
+  tracker: Tracker,
+  mark: Text,
+  marked_at: MonotonicTime,
+  next: Visit,
+) {
+  require tracker_of(monitor, tracker.process.name) == tracker, has_marks_apart(tracker.process)
+  require is_mark(tracker.process, mark)
+  require any step in tracker.process.steps { step.from == next.checkpoint }
+  require tracker.path.last() is some(last) and every step in tracker.process.steps {
+    step.from != last.checkpoint or step.to != next.checkpoint
+  }
+
+  spec marked = after_hearing(monitor, tracker.process.name, mark, marked_at)
+  claim after_hearing(marked, tracker.process.name, next.checkpoint, next.at).latch is not :armed
+}
+
+spec fn tracker_of(monitor: Monitor, process: Text) -> Tracker? {
+  monitor.trackers[try monitor.trackers.find_where(tracker => tracker.process.name == process)]
+}
+
+fn after_hearing(take monitor: Monitor, process: Text, name: Text, now: MonotonicTime) -> Monitor {
+  monitor.hear(:checkpoint(process, name), now)
+  monitor
 }
 
 proof fn opened_by_then(span: Span, path: [Visit], i: Int) {
