@@ -88,6 +88,8 @@ pub fn Spans.pass(
   claim @is_timing_of(process, path + [visit])
 
   for edit watch in @stopwatches { watch.pass(visit) }
+
+  // The stopwatches now agree with the longer path, and only the deadline is left to mend.
   prove every i in 0..@stopwatches.size {
     @stopwatches[i].span == process.spans[i]
       and @stopwatches[i].opened == opened_at(process.spans[i], path + [visit])
