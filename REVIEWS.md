@@ -72,3 +72,65 @@ README.md or NOTES.md names the first five, and I tried each.
   with an illegal checkpoint still unread.
 
 I didn't try a suspended machine or a network that loses datagrams, which README.md rules out.
+
+## 2027-01-07, a second look
+The code is the same as above, so those three bugs are still open. I looked elsewhere, and found two
+small ones. Neither gave a permit after a violation without a reset.
+
+### Bugs, worst first
+Both were seen on the built program. The plan has one process, `arm`, with the start `a`, and steps
+from `a` to `b` and back, with `"min_ms": 0, "max_ms": 60000`.
+
+**4. A robot that has just reconnected isn't sent its `hold`, or its last `stop`.**
+- Input: `"pulse_ms": 1000, "hold_ms": 500`, with the robot on the loopback address. Reset, and send
+  `arm a`, `arm b`, `arm a` to earn the permit. Close the robot's socket for 1.1 s, so that it misses
+  one pulse, and bind it again. Before the next pulse, either send `arm a` or send SIGTERM.
+- Right answer: the robot is listening and the network loses nothing, so it gets `hold` at once and
+  `stop` 500 ms later, or `stop` at once for SIGTERM. That's NOTES.md's rule 5 and its line on signals.
+- What it did, in 5 runs of 5 each: after the violation, the robot got no `hold` at all. Its first
+  datagram was `stop 6`, 502 ms later. After SIGTERM it got nothing, and the exit code was 0.
+- With a `pulse_ms` of 20 and a gap of 25 ms, `hold` came 21 ms late, and SIGTERM again sent nothing
+  (5 of 5 each). When the robot missed no pulse, both came at once in all 20 runs. A robot that moves
+  only while `permit` pulses come still halts, but it can miss the staged hold.
+
+**5. A reset that the operator has canceled is still taken up.**
+- Input: start a run, and pause it with SIGSTOP, as a stand-in for a watchdog that's slow to answer.
+  Run `reset`, and after 1 s end it with SIGINT, as Ctrl-C does. Let the watchdog go on 2 s later, and
+  send `arm a`, `arm b`, `arm a`.
+- Right answer: the signal stays at `stop`. README.md says that a reset "expires when its command
+  stops waiting", and this operator has withdrawn it and seen no answer.
+- What it did, in 5 runs of 5: it accepted the reset 2 s after the command had ended, and gave the
+  permit. The window is the 5 s that NOTES.md gives a command.
+
+### For the owner to decide
+- **May a reset in the middle of a span stop healthy software?** Take the steps `sense` to `plan`,
+  `plan` to `sense`, `plan` to `move` and `move` to `sense`, and a span from `sense` to `move` with a
+  `min_ms` of 100. Send `sense`, `plan`, `sense`, `plan`, `move`, 30 ms apart. With the reset before
+  them, that's legal. With it just before the second `sense`, it's `span_too_early`, at 60 ms. That
+  follows from "a reset forgets open spans", but NOTES.md's rule 4 says that such software is never
+  stopped.
+- **Should another program be able to share the `--listen` port?** After the start, the same user can
+  bind it with `SO_REUSEPORT`, as a logger might. That program then takes some senders' checkpoints,
+  and the watchdog says nothing of it. Four healthy processes were stopped as `overdue` in 10 runs of
+  10. In another run, five `arm wrong` from new sockets went unseen, and the permit went on. README.md
+  only says that the way to the port is taken to lose nothing.
+- **Should `check` refuse limits that no process can meet?** It refuses a span that's too short for
+  its steps, but accepts one with a `min_ms` of 100 on a cycle whose steps allow 40 ms at most. It
+  also accepts a `max_standby_ms` of 50 where a cycle takes at least 200 ms.
+- **Should a run keep to the folder that it locked?** I renamed a run's folder, and started a second
+  run under the old name. The first run's record went among the second's, and `status` answered for
+  the second. When the folder was a link that I pointed elsewhere, the record followed the link.
+
+### What else I tried, and found right
+- 6,000 drawn plans against a separate model of `check`, with fractions, spans, turns and loops.
+- 900 drawn series of checkpoints and marks on 300 running plans, against a separate model. It
+  compared the signal, the rule blamed and `recent`, over three resets each. No deadline was in play.
+- 400,000 checkpoints under a stream of `status` calls, with a `pulse_ms` of 0.3 and a `max_lag_ms`
+  of 9.9 or 1,000. None was lost, and memory didn't grow. A 30 s flood of 60 KB datagrams, too.
+- `run`, at a gentle rate, on 100,000 steps, spans or marks, and on 10,000 processes. The hold's length,
+  in 200 runs. Resets that were waiting when a hold-up was found, which were all refused.
+- A terminal that's paused or hung up, Ctrl-C twice, `nohup`, no standard streams, full standard
+  error, a limit on file sizes, few file descriptors, and rubbish on the operator's socket.
+- Host names, wildcard and IPv6 listening addresses, and two runs started at once on one port.
+
+I didn't try setting the wall clock during a run, or a robot on another machine.
