@@ -661,6 +661,28 @@ test "a reset that got no answer isn't carried out when the watchdog comes back"
   })
 }
 
+test "a reset whose command was canceled or killed gives no permit, and the next one does" {
+  on_bench(() => {
+    bench = Bench.new()
+    watchdog = start_watchdog()
+    watchdog.signal(:stop)
+    operator = start_command("reset --folder bench")
+    wait(1s)
+    operator.signal(each(:int, :term, :hup, :kill))
+    expect operator.wait_for_exit(1s) is not none
+
+    wait(2s)
+    watchdog.signal(:cont)
+    wait(10ms)
+    bench.behave()
+    expect bench.signals() == "stop" and status() == "stop: waiting for the first reset\n"
+
+    expect reset().exit_code == 0
+    bench.behave()
+    expect bench.signals().ends_with("standby permit")
+  })
+}
+
 test "wherever the watchdog is held up, a reset takes effect while its command waits, or never" {
   (head_start, length) = (100us * each(0..15), each(4900ms, 5100ms, 1h))
   on_bench(() => {
