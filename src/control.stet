@@ -12,6 +12,10 @@ import tasks
 pub type Command = status | reset(expires: Moment)
 pub data Answer { text: Text, is_refusal: Bool = false }
 
+// The connection that a command came by. It's quiet for just as long as the command waits, since
+// that sends nothing after its line, and the system closes its end even if it's killed.
+pub type Caller = net.ConnId
+
 pub Command is Json
 pub Answer is Json
 
@@ -27,14 +31,17 @@ fn socket_path(folder: Path) -> Path { "{folder}/control" }
 pub fn listen(folder: Path) -> net.Conn { net.listen_at(socket_path(folder)) }
 
 // Answers operators until it's canceled. Each has a task, so a silent one holds up nobody.
-pub fn serve(listener: net.Conn, answer: concurrent fn(Command) -> Answer fails error.Error) {
+pub fn serve(
+  listener: net.Conn,
+  answer: concurrent fn(Command, Caller) -> Answer fails error.Error,
+) {
   tasks.workers(
     () => listener.next_client(),
     client => {
       // If this fails, the operator's own command reports that it got no answer.
       tasks.limit_waits(time_limit, () => {
         command = json.decode<Command>(read_line(client, max_command_bytes))
-        client.add("{json.encode(answer(command))}\n")
+        client.add("{json.encode(answer(command, client.id()))}\n")
       }) catch _ {}
     },
   )

@@ -705,6 +705,33 @@ test "wherever the watchdog is held up, a reset takes effect while its command w
   })
 }
 
+test "wherever the watchdog is held up, of two resets only one that's still waiting takes effect" {
+  (head_start, are_killed) = (100us * each(0..15), [each(true, false), each(true, false)])
+  on_bench(() => {
+    write_file("plan.json", with_setting(heartbeat_plan, `"max_lag_ms": 60000`))
+    bench = Bench.new()
+    watchdog = start_pump(bench)
+    bench.send("pump tock")
+    wait(600ms)
+
+    operators = are_killed.map(_ => start_command("reset --folder bench"))
+    wait(head_start)
+    watchdog.signal(:stop)
+    wait(100ms)
+    was_taken_up = bench.signals().ends_with("standby")
+    for i, operator in operators {
+      if not are_killed[i] { continue }
+      operator.signal(:kill)
+      expect operator.wait_for_exit(1s) is not none
+    }
+
+    watchdog.signal(:cont)
+    wait(100ms)
+    bench.play("pump", ["tick"], 10ms, 2)
+    expect bench.signals().ends_with("permit") == (was_taken_up or are_killed.has(false))
+  })
+}
+
 test "a reset runs out between pulses with no checkpoint at all, and each has its own time" {
   on_bench(() => {
     plan = demo_plan.replace(`"pulse_ms": 20`, `"pulse_ms": 60000`)

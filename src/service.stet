@@ -47,10 +47,12 @@ pub fn run(plan: Plan, take endpoints: Endpoints) {
 fn serve_operators(listener: net.Conn) {
   // It only passes on a command that was read from the operator's socket.
   claim before watching.ask(request) {
-    any json.decode<control.Command> returned command { request == :command(command) }
+    any json.decode<control.Command> returned command {
+      request is :command(asked, _) and asked == command
+    }
   }
 
-  control.serve(listener, command => watching.ask(:command(command)))
+  control.serve(listener, (command, caller) => watching.ask(:command(command, caller)))
 }
 
 fn save_records() {

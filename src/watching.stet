@@ -7,7 +7,7 @@ import sockets
 import tasks
 import server/mailbox
 import ./announcements
-import ./control { Answer, Command }
+import ./control { Answer, Caller, Command }
 import ./histories { History }
 import ./messages
 import ./monitors { Monitor, Refusal, Saving, Signal }
@@ -29,7 +29,7 @@ const looks_per_lag = 4
 const short_lag = 10ms
 
 // Other tasks reach the monitor only by asking this one.
-pub type Request = command(Command) | note_saving(Saving)
+pub type Request = command(Command, Caller) | note_saving(Saving)
 pub shared port Inbox = mailbox.Mailbox<Request, Answer>
 const has_mail = tasks.Notify.new()
 
@@ -261,10 +261,15 @@ fn Watch.announce_change(edit self, now: MonotonicTime) {
 
 fn Watch.answer(edit self, request: Request, now: MonotonicTime, is_caught_up: Bool) -> Answer {
   claim before Monitor.reset(_, _) {
-    request is :command(:reset(expires))
+    request is :command(:reset(expires), _)
       and is_caught_up
       and last Clock.now returned time
       and time < expires
+  }
+
+  // No reset is taken up once its command has ended.
+  claim before Monitor.reset(_, _) {
+    request is :command(_, caller) and last Net.peek(caller) returned :quiet
   }
 
   claim before Monitor.note_saving(_, outcome) { request == :note_saving(outcome) }
@@ -273,16 +278,16 @@ fn Watch.answer(edit self, request: Request, now: MonotonicTime, is_caught_up: B
     or (@monitor.latch == old @monitor.latch and @monitor.trackers == old @monitor.trackers)
 
   match request {
-    :command(:status) => {}
-    :command(:reset(expires)) if Clock.now() >= expires =>
+    :command(:status, _) => {}
+    :command(:reset(expires), _) if Clock.now() >= expires =>
       return Answer.refusal("the reset took too long to arrive")
     // Checkpoints from before the reset mustn't count toward a clean cycle.
-    :command(:reset(_)) if not is_caught_up =>
+    :command(:reset(_), _) if not is_caught_up =>
       return Answer.refusal("checkpoints are arriving faster than they can be read")
     // The monitor's signal turns to `stop` a moment before the robot is told.
-    :command(:reset(_)) if @monitor.latch is not :armed and @line.last_sent != :stop =>
+    :command(:reset(_), _) if @monitor.latch is not :armed and @line.last_sent != :stop =>
       return Answer.refusal(Refusal.still_holding.reason)
-    :command(:reset(_)) => {
+    :command(:reset(_), _) => {
       @monitor.reset(now) catch refusal { return Answer.refusal(refusal.reason) }
       @record = none
     }
