@@ -24,6 +24,7 @@ None.
     start.
 11. A mark never makes a checkpoint that's out of order legal.
 12. A plan with no marks is judged and recorded just as it was before there were marks.
+13. No permit rests on a reset whose command ended before it was taken up, even by a kill.
 
 ## Other rules that a user would notice
 - A start doesn't count as a reset, since a kill just after a violation loses its record.
@@ -93,7 +94,8 @@ None.
 - No `permit` is sent while checkpoints are waiting to be read, so a long backlog leaves a gap in
   the pulses. After a violation, at most 200 more are read before the `hold` is sent.
 - An operator's command waits 5 s for its answer, and a reset that hasn't been taken up by then
-  never is. That goes by the wall clock. After "no answer", `status` tells whether it was taken up.
+  never is. That goes by the wall clock. After "no answer" or Ctrl-C, `status` tells whether it had
+  already been taken up. A caller withdraws its reset even by closing just its sending side.
 - A reset is refused while checkpoints are arriving faster than they can be read.
 - A record that can't be saved is tried again each second, and the status says why it failed. At a
   shutdown it gets one more try of up to 3 s, and is then printed to standard error, with exit code 1.

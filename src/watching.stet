@@ -287,6 +287,9 @@ fn Watch.answer(edit self, request: Request, now: MonotonicTime, is_caught_up: B
     // The monitor's signal turns to `stop` a moment before the robot is told.
     :command(:reset(_), _) if @monitor.latch is not :armed and @line.last_sent != :stop =>
       return Answer.refusal(Refusal.still_holding.reason)
+    // This comes last, so that nothing is done between the look and the reset.
+    :command(:reset(_), caller) if Net.peek(caller) is not :quiet =>
+      return Answer.refusal("the reset was withdrawn")
     :command(:reset(_), _) => {
       @monitor.reset(now) catch refusal { return Answer.refusal(refusal.reason) }
       @record = none
