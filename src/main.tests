@@ -571,6 +571,28 @@ test "a permit that's stuck in a write is given up, so it doesn't go out long af
   })
 }
 
+// Closes the robot's socket for a time, and binds it again.
+fn Bench.unplug_robot(edit self, length: Duration) {
+  Udp.close(@robot)
+  wait(length)
+  :ok(robot) = take Udp.listen("127.0.0.1", 7401) else panic("no socket")
+  @robot = robot
+}
+
+test "a robot that has missed a pulse gets its hold at once, or its stop at a shutdown" {
+  is_shut_down = each(false, true)
+  on_bench(() => {
+    plan = heartbeat_plan.replace(`"pulse_ms": 20`, `"pulse_ms": 1000`).replace("900", "60000")
+    write_file("plan.json", plan)
+    var bench = Bench.new()
+    watchdog = start_pump(bench)
+    bench.unplug_robot(1100ms)
+    if is_shut_down { watchdog.signal(:term) } else { bench.send("pump tock") }
+    wait(1ms)
+    expect bench.pulses() == [if is_shut_down { "stop 5\n" } else { "hold 5\n" }]
+  })
+}
+
 test "a reset is refused until the checkpoints from before it have been read" {
   on_bench(() => {
     write_file("plan.json", heartbeat_plan)

@@ -1,0 +1,18 @@
+#!/usr/bin/env python3
+"""Has the robot of the built watchdog miss a signal, which a real socket reports at its next write."""
+import benches
+
+for wanted in ("hold", "stop"):
+    with benches.running([benches.process("arm")], hold_ms=600000) as bench:
+        bench.reset()
+        assert bench.next_signal() == "standby"
+        bench.robot.close()
+        bench.send(b"arm a", b"arm b", b"arm a")
+        assert bench.status().startswith("permit")
+
+        bench.connect_robot()
+        if wanted == "hold":
+            bench.send(b"arm a")
+        else:
+            bench.watchdog.terminate()
+        assert bench.robot.recv(100).decode() == f"{wanted} 4\n"
