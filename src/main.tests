@@ -593,6 +593,43 @@ test "a robot that has missed a pulse gets its hold at once, or its stop at a sh
   })
 }
 
+type Absence = Duration where 0ms <= it <= 100ms
+
+test "whatever a robot missed, it gets each change at once and each pulse once" (
+  absences: [(Absence, Absence); 4],
+  before_shutdown: Absence,
+) {
+  on_bench(() => {
+    write_file("plan.json", heartbeat_plan)
+    var bench = Bench.new(), stop_time = Clock.monotonic()
+    watchdog = start_watchdog()
+    for i, signal in [Signal.standby, :permit, :hold, :stop] {
+      (before_change, before_pulse) = absences[i]
+      if signal is :stop { wait(stop_time - Clock.monotonic() - before_change - 1ms) }
+      bench.unplug_robot(before_change)
+      match signal {
+        :standby => expect reset().exit_code == 0
+        :permit => bench.play("pump", ["tick"], 0ms, 2)
+        :hold => bench.send("pump tock")
+        :stop => wait(2ms)
+      }
+
+      stop_time = Clock.monotonic() + 500ms
+      wait(1ms)
+      expect bench.signals().ends_with(signal.name)
+
+      bench.unplug_robot(before_pulse)
+      wait(20ms)
+      expect bench.pulses().map(pulse => copy pulse.cut(' ').0) == [signal.name]
+    }
+
+    bench.unplug_robot(before_shutdown)
+    watchdog.signal(:term)
+    wait(1ms)
+    expect bench.signals() == "stop"
+  })
+}
+
 test "a reset is refused until the checkpoints from before it have been read" {
   on_bench(() => {
     write_file("plan.json", heartbeat_plan)

@@ -57,6 +57,10 @@ fn Line.send(edit self, signal: Signal) {
   claim before Udp.write(_, datagram) { datagram == "{signal.name} {old @count + 1}\n" }
   claim @count == old @count + 1
 
+  // No signal is given up for a single refusal, and none goes out twice.
+  claim if last Udp.write returned :refused { Udp.write.calls.size > 1 }
+  claim before Udp.write { Udp.write never called or last Udp.write returned :refused }
+
   @count += 1
   @last_sent = signal
   _ = tasks.limit_waits(@interval, () => Udp.write(@socket, "{signal.name} {@count}\n"))
