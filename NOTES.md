@@ -25,6 +25,7 @@ None.
 11. A mark never makes a checkpoint that's out of order legal.
 12. A plan with no marks is judged and recorded just as it was before there were marks.
 13. No permit rests on a reset whose command ended before it was taken up, even by a kill.
+14. A listening robot gets `hold` and `stop` on time, whatever pulses it missed.
 
 ## Other rules that a user would notice
 - A start doesn't count as a reset, since a kill just after a violation loses its record.

@@ -4,6 +4,10 @@ import net
 import tasks
 import ./monitors { Monitor, Signal }
 
+// How often a signal is written before it's given up. Twice is enough, unless word of another
+// missed pulse arrives in between.
+const max_writes = 4
+
 pub type Line {
   socket: net.Socket,
   pub readonly interval: Duration,
@@ -25,7 +29,7 @@ pub fn Line.pulse(edit self, monitor: Monitor, now: MonotonicTime) {
 
   // Whatever the signal is, the next pulse is due within one interval of this one.
   claim if monitor.signal(now) != old @last_sent or now >= old @next_pulse {
-    Udp.write.calls.size == 1 and @next_pulse <= now + @interval
+    Line.send.calls.size == 1 and Udp.write called and @next_pulse <= now + @interval
   } else {
     Udp.write.calls.size == 0 and @next_pulse == old @next_pulse
   }
@@ -47,8 +51,9 @@ pub fn Line.finish(edit self) {
   as_cleanup(() => @send(:stop))
 }
 
-// The result is ignored because the robot may not be listening yet. A permit that's lost is safe,
-// and the other signals are repeated at the next pulse.
+// A socket reports that an earlier pulse found no robot by refusing the next write, so that's
+// repeated. Any other failure is ignored: a permit that's lost is safe, and the other signals are
+// repeated at the next pulse.
 fn Line.send(edit self, signal: Signal) {
   claim before Udp.write(_, datagram) {
     if datagram.starts_with("permit") { signal is :permit }
@@ -63,5 +68,10 @@ fn Line.send(edit self, signal: Signal) {
 
   @count += 1
   @last_sent = signal
-  _ = tasks.limit_waits(@interval, () => Udp.write(@socket, "{signal.name} {@count}\n"))
+  datagram = "{signal.name} {@count}\n"
+  tasks.limit_waits(@interval, () => {
+    for _ in 0..max_writes {
+      if Udp.write(@socket, datagram) is not :refused { break }
+    }
+  })
 }
