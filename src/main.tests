@@ -1032,6 +1032,60 @@ test "neither check nor run accepts a mistake in a mark, or a span that names on
   })
 }
 
+// Returns a process that starts where its first step does. Each is "FROM TO" or "FROM TO
+// MAX_TURNS".
+fn process_of(name: Str, steps: [Str], on_process: Str = "") -> Text {
+  written = steps.map(step => {
+    words = step.words().list()
+    turns = if words.get(2) is some(limit) { ", \"max_turns\": {limit}" } else { "" }
+    "\{\"from\": \"{words[0]}\", \"to\": \"{words[1]}\", \"min_ms\": 10, \"max_ms\": 40{turns}\}"
+  })
+
+  start = steps[0].cut(' ').0
+  "\{\"name\": \"{name}\", \"start\": \"{start}\", \"steps\": [{written.join(", ")}]{on_process}\}"
+}
+
+fn plan_of(processes: [Text]) -> Text {
+  "\{\"pulse_ms\": 20, \"hold_ms\": 500, \"processes\": [{processes.join(", ")}]\}"
+}
+
+test "neither check nor run accepts max_turns on a step that leaves or reaches the start" {
+  first_limited: [Str] = ["sense plan 1", "plan move", "move sense"]
+  parking: [Str] = [
+    "sense plan", "plan retry 3", "retry plan", "plan park", "park sense 2", "plan move",
+    "move sense 2",
+  ]
+  (process, reason) = each(
+    (
+      process_of("arm", first_limited),
+      "arm: max_turns has no effect on the step from sense to plan",
+    ),
+    (process_of("arm", parking), "arm: max_turns has no effect on the step from park to sense"),
+    (
+      process_of("heart", ["beat beat 3"]),
+      "heart: max_turns has no effect on the step from beat to beat",
+    ),
+    (
+      process_of("arm", first_limited, `, "marks": ["pedal", "pedal"]`),
+      "arm: the mark pedal is listed twice",
+    ),
+  )
+  on_bench(() => {
+    write_file("plan.json", plan_of([process]))
+    result = run_command(each("check plan.json", run_arguments))
+    expect result.exit_code == 2 and result.stdout == "" and result.stderr.contains(reason)
+  })
+}
+
+test "max_turns may be on a step to another process's start" {
+  arm = process_of("arm", ["sense plan", "plan move", "move sense", "plan grab 3", "grab plan"])
+  on_bench(() => {
+    write_file("plan.json", with_vision(plan_of([arm])))
+    expect run_command("check plan.json")
+      == CommandResult { stdout: "arm: 5 steps\nvision: 2 steps\n" }
+  })
+}
+
 // Returns what the first record has in `recent`, in the form that it was sent.
 fn saved_messages() -> List<Text> {
   json.parse(saved_records()[0]).at("recent").items().map(entry => {
