@@ -85,6 +85,12 @@ pub spec fn has_marks_apart(process: Process) -> Bool {
   }
 }
 
+spec fn has_turns_off_start(process: Process) -> Bool {
+  every step in process.steps {
+    step.max_turns is none or (step.from != process.start and step.to != process.start)
+  }
+}
+
 // Unknown fields are refused, so that a misspelled limit can't go unnoticed.
 pub fn parse(source: [u8]) -> Plan {
   // The plan is used just as it was written, and each name means one process.
@@ -101,6 +107,11 @@ pub fn parse(source: [u8]) -> Plan {
   // No checkpoint can pass for a mark, which would be legal anywhere.
   claim if succeeds {
     every process in result.processes { has_marks_apart(process) }
+  }
+
+  // No limit on turns is put where the counts begin again.
+  claim if succeeds {
+    every process in result.processes { has_turns_off_start(process) }
   }
 
   plan = json.decode_strict<Plan>(source) catch e { fail InvalidPlan { reason: "{e}" } }

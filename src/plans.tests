@@ -288,6 +288,38 @@ test "a mark's mistake comes after its own process's others, and before the next
     == "arm: the mark b is also a checkpoint"
 }
 
+fn limited_step(from: Str, to: Str, max_turns: Str = "1") -> Text {
+  step(from, to, max_ms: "5,\"max_turns\":{max_turns}")
+}
+
+test "the max_turns that's named is the first at the start" (drawn: List<(Spot, Spot, Bool)>) {
+  // Each spot has a step to the start, so that there's no other mistake.
+  var steps = List<(Spot, Spot, Bool)>()
+  for (from, to, is_limited) in drawn + Spot.all.map(spot => (spot, Spot.a, false)) {
+    if not steps.any(other => other.0 == from and other.1 == to) {
+      steps.push((from, to, is_limited))
+    }
+  }
+
+  outcome = refusal_of_steps(steps.map(((from, to, is_limited)) => {
+    if is_limited { limited_step(from.name, to.name) } else { step(from.name, to.name) }
+  }))
+
+  match steps.first_where(((from, to, is_limited)) => is_limited and [from, to].has(:a)) {
+    none => expect outcome == "accepted"
+    some((from, to, _)) => expect outcome.starts_with(
+      "arm: max_turns has no effect on the step from {from.name} to {to.name},"
+    )
+  }
+}
+
+test "a max_turns at the start comes after its own process's mistakes, and before the next's" {
+  limited = limited_step("a", "a")
+  expect refusal_of_steps([limited, step("b", "b")]) == "arm: no path leads from b back to a"
+  expect refusal(plan_with_spans([limited], [span("a", "x")])).contains("names x")
+  expect refusal(plan_of([arm([limited]), arm([]).replace("arm", "vision")])).contains("no effect")
+}
+
 test "a damaged plan is read or refused, without a panic" (position: u16, new_byte: u8?) {
   var source = plan_of([arm([step("a", "b"), step("b", "a")])]).into_bytes()
   index = Int(position) % source.size
