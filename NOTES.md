@@ -36,7 +36,6 @@ None.
 - A span whose `from` is in its own `unless` is dropped there and opened afresh, so it times the way
   from the latest `from`. One whose `to` is in its `unless` has no path, and is refused.
 - A checkpoint in `unless` that comes after the span's deadline is too late to drop it.
-- `max_turns` has no effect on a step that leaves or reaches the start, where the counts begin again.
 - A checkpoint is blamed on its path and its step's times first, then on its turns, and then on the
   first span written. One that breaks any rule closes, drops and opens nothing, and completes no cycle.
 - The cause of `too_many_turns` has `process` and `step`. That of `span_too_early` has `process`,
@@ -87,8 +86,10 @@ None.
 - After those, it's refused for the process's first span that has a mistake. In order, these are a
   checkpoint that the process lacks, an earlier span's `from` and `to`, no path of one step or more
   that avoids arriving in `unless`, and a `max_ms` below the least sum of `min_ms` on such a path.
-- Last, it's refused for the process's first mark that a step names, or else that repeats an earlier
+- Next, it's refused for the process's first mark that a step names, or else that repeats an earlier
   mark. A span that names a mark is refused before that, as naming a checkpoint that the process lacks.
+- A process's last mistake is the first step written that has `max_turns` and leaves or reaches its
+  start.
 - `check` warns of a loop that can be reached from the start, avoids it, and has no step with
   `max_turns`. It names the first `from` written that's on one. Only a span from start to start with
   nothing in `unless` silences that, even if another span bounds the loop. `run` gives no warning.

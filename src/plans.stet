@@ -121,7 +121,10 @@ pub fn parse(source: [u8]) -> Plan {
       fail InvalidPlan { reason: "{process.name} is listed twice" }
     }
 
-    mistake = process.mistake() else process.span_mistake() else process.mark_mistake()
+    mistake = process.mistake()
+      else process.span_mistake()
+      else process.mark_mistake()
+      else process.turns_mistake()
     if mistake is some(reason) { fail InvalidPlan { reason: "{process.name}: {reason}" } }
   }
 
@@ -218,6 +221,17 @@ fn Process.mark_mistake(self) -> Text? {
   }
 
   none
+}
+
+// Finds the first `max_turns` on a step that leaves or reaches the start.
+fn Process.turns_mistake(self) -> Text? {
+  claim (result is none) == has_turns_off_start(self)
+
+  idle = try @steps.first_where(step => {
+    step.max_turns is not none and (step.from == @start or step.to == @start)
+  })
+
+  "max_turns has no effect on the step from {idle.from} to {idle.to}, as {@start} is the start"
 }
 
 // Returns the least sum of the steps' shortest times, on a path of one step or more that closes the

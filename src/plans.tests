@@ -40,7 +40,7 @@ test "standby has no limit unless one is set, which has to be above 0" {
 }
 
 test "a step's turns have no limit unless one is set, which is a whole number above 0" {
-  limited = plan_of([arm([step("a", "a", max_ms: `5,"max_turns":N`)])])
+  limited = plan_of([arm([limited_step("b", "b", "N"), step("a", "b"), step("b", "a")])])
   expect parse(limited.replace("N", "3")).processes[0].steps[0].max_turns == 3
   expect refusal(limited.replace("N", each("0", "-1"))).ends_with("must be above 0")
   expect refusal(limited.replace("N", each("1.5", `"3"`))).contains("max_turns")
