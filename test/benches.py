@@ -51,6 +51,11 @@ class Bench:
             control.sendall(b'"status"\n')
             return json.loads(control.makefile().readline())["text"]
 
+    def cpu_ms(self):
+        """Returns the time that the thread that pulses has used."""
+        with open(f"/proc/{self.watchdog.pid}/task/{self.watchdog.pid}/schedstat") as file:
+            return int(file.read().split()[0]) / 1e6
+
     def start_reset(self):
         return subprocess.Popen([PROGRAM, "reset", "--folder", self.folder], stdout=subprocess.DEVNULL)
 
