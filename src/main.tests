@@ -1086,6 +1086,29 @@ test "max_turns may be on a step to another process's start" {
   })
 }
 
+test "neither check nor run accepts too long a history, which is a plan's last mistake" {
+  arm_steps: [Str] = ["sense plan", "plan move", "move sense"]
+  (arm, vision) = (process_of("arm", arm_steps), process_of("vision", ["grab track", "track grab"]))
+  (history, processes, reason): (Int, List<Text>, Str) = each(
+    (666_667, [arm, vision, process_of("heart", ["beat beat"])], "history can be at most 666666 "),
+    (
+      1_000_001,
+      [arm, process_of("vision", ["grab track", "track grab 5"])],
+      "max_turns has no effect",
+    ),
+  )
+  on_bench(() => {
+    write_file("plan.json", with_setting(plan_of(processes), "\"history\": {history}"))
+    result = run_command(each("check plan.json", run_arguments))
+    expect result.exit_code == 2 and result.stdout == "" and result.stderr.contains(reason)
+
+    with_mark = plan_of([process_of("arm", arm_steps, `, "marks": ["pedal"]`), vision])
+    write_file("plan.json", with_setting(with_mark, `"history": 1000000`))
+    expect run_command("check plan.json")
+      == CommandResult { stdout: "arm: 3 steps, 1 mark\nvision: 2 steps\n" }
+  })
+}
+
 // Returns what the first record has in `recent`, in the form that it was sent.
 fn saved_messages() -> List<Text> {
   json.parse(saved_records()[0]).at("recent").items().map(entry => {

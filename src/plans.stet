@@ -114,6 +114,9 @@ pub fn parse(source: [u8]) -> Plan {
     every process in result.processes { has_turns_off_start(process) }
   }
 
+  // No history is too long to keep and to save.
+  claim if succeeds { result.history * result.processes.size <= 2_000_000 }
+
   plan = json.decode_strict<Plan>(source) catch e { fail InvalidPlan { reason: "{e}" } }
   var names = Set<Text>()
   for process in plan.processes {

@@ -320,6 +320,16 @@ test "a max_turns at the start comes after its own process's mistakes, and befor
   expect refusal(plan_of([arm([limited]), arm([]).replace("arm", "vision")])).contains("no effect")
 }
 
+test "the longest history is shared among the processes, with marks or without" {
+  (count, most) = each((1, 2_000_000), (2, 1_000_000), (3, 666_666), (100, 20_000))
+  process = each(arm_with_marks([]), arm_with_marks(["pedal"]))
+  plan = plan_of(List.filled_by(count, n => process.replace("arm", "joint_{n}")))
+    .replace(`"hold_ms"`, `"history":N,"hold_ms"`)
+  expect refusal(plan.replace("N", "{most}")) == "accepted"
+  expect refusal(plan.replace("N", "{each(most + 1, Int.max_value())}"))
+    .starts_with("history can be at most {most} ")
+}
+
 test "a damaged plan is read or refused, without a panic" (position: u16, new_byte: u8?) {
   var source = plan_of([arm([step("a", "b"), step("b", "a")])]).into_bytes()
   index = Int(position) % source.size

@@ -9,6 +9,7 @@ import time
 
 PROGRAM = os.environ["PROGRAM"]
 PORT = int(os.environ["PORT"])
+MAX_KEPT = 2_000_000  # `history` times the number of processes
 
 
 def process(name, **fields):

@@ -1,5 +1,5 @@
 #!/usr/bin/env python3
-"""Fills the longest history that the built watchdog accepts, and expects no burst of checkpoints to
+"""Fills the longest histories that the built watchdog accepts, and expects no burst of checkpoints to
 keep the thread that pulses busy for long. It goes by that thread's CPU time.
 """
 import benches
@@ -7,12 +7,14 @@ import benches
 BURST, MAX_BUSY_MS = 100, 5
 
 
-def slow_bursts(process_count, history):
+def slow_bursts(process_count, sent_names):
     """Returns the time of each slow burst, by how many checkpoints came before it."""
     names = [f"p{n}" for n in range(process_count)]
-    cycle = [f"{name} {checkpoint}".encode() for checkpoint in "ab" for name in names]
+    cycle = [f"{name} {checkpoint}".encode() for checkpoint in sent_names for name in names]
+    processes = [benches.process(name, marks=["pedal"]) for name in names]
+    history = benches.MAX_KEPT // process_count
     slow = {}
-    with benches.running([benches.process(name) for name in names], history=history) as bench:
+    with benches.running(processes, history=history) as bench:
         bench.reset()
         used = bench.cpu_ms()
 
@@ -33,4 +35,5 @@ def expect_no_stall(*shape):
         assert not stalls, f"{shape}: {stalls}"
 
 
-expect_no_stall(100, 20_000)
+for shape in [(100, ["a", "b"]), (1, ["a", "b"]), (10, ["pedal"])]:
+    expect_no_stall(*shape)
