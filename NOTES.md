@@ -90,6 +90,8 @@ None.
   mark. A span that names a mark is refused before that, as naming a checkpoint that the process lacks.
 - A process's last mistake is the first step written that has `max_turns` and leaves or reaches its
   start.
+- Too long a `history` is a plan's last mistake. The default counts too, so a plan of over 40,000
+  processes has to set a shorter one.
 - `check` warns of a loop that can be reached from the start, avoids it, and has no step with
   `max_turns`. It names the first `from` written that's on one. Only a span from start to start with
   nothing in `unless` silences that, even if another span bounds the loop. `run` gives no warning.

@@ -3,6 +3,9 @@
 import json { Json }
 import time { Milliseconds }
 
+// The most that `history` times the number of processes may be.
+const max_total_history = 2_000_000
+
 // A checkpoint's message is two names with a space between them.
 pub type Name = Text where is_name(it), "must be one word of visible ASCII characters"
 
@@ -129,6 +132,12 @@ pub fn parse(source: [u8]) -> Plan {
       else process.mark_mistake()
       else process.turns_mistake()
     if mistake is some(reason) { fail InvalidPlan { reason: "{process.name}: {reason}" } }
+  }
+
+  most = max_total_history / plan.processes.size
+  if plan.history > most {
+    processes = plan.processes.size.with_noun("process", "processes")
+    fail InvalidPlan { reason: "history can be at most {most} with {processes}" }
   }
 
   plan
