@@ -1,23 +1,24 @@
 // The latest checkpoints and marks of each process. Each has its own share of both, so that neither
 // a fast process nor a chatty mark can push out the last words of one that has gone silent.
 import ./messages { Message }
-import ./plans { Name, Plan }
+import ./plans { Count, Name, Plan }
+import ./rings { Ring }
 
 // `number` counts up as messages arrive, since two can have the same time.
 pub data Heard { process: Text, checkpoint: Text, at: MonotonicTime, number: Int }
 
 // What has been kept of one process.
-data Recent {
-  mark_names: Frozen<Set<Text>>,
-  checkpoints: Deque<Heard> = Deque(),
-  marks: Deque<Heard> = Deque(),
-}
+data Recent { mark_names: Frozen<Set<Text>>, checkpoints: Ring<Heard>, marks: Ring<Heard> }
 
-pub type History { share: Int, by_process: Map<Name, Recent>, added: Int = 0 }
+pub type History { share: Count, by_process: Map<Name, Recent>, added: Int = 0 }
+
+fn Recent.new(mark_names: Frozen<Set<Text>>, share: Count) -> Recent {
+  Recent { mark_names, checkpoints: rings.new(share), marks: rings.new(share) }
+}
 
 pub fn History.new(plan: Plan) -> History {
   by_process = Map.of(plan.processes, process => {
-    (process.name, Recent { mark_names: Frozen.of(Set<Text>.of(process.marks)) })
+    (process.name, Recent.new(Frozen.of(Set<Text>.of(process.marks)), plan.history))
   })
 
   History { share: plan.history, by_process }
@@ -33,8 +34,7 @@ pub fn History.add(edit self, message: Message, at: MonotonicTime) {
     recent.checkpoints
   }
 
-  if kept.size == @share { kept.pop_front() }
-  kept.push_back(Heard { process, checkpoint, at, number: @added })
+  kept.add(Heard { process, checkpoint, at, number: @added })
   @added += 1
 }
 
@@ -42,7 +42,7 @@ pub fn History.add(edit self, message: Message, at: MonotonicTime) {
 pub fn History.hand_over(edit self) -> History {
   var fresh = History { share: @share, by_process: Map() }
   for process, recent in @by_process {
-    fresh.by_process[process] = Recent { mark_names: recent.mark_names }
+    fresh.by_process[process] = Recent.new(recent.mark_names, @share)
   }
 
   replace(edit self, fresh)
@@ -54,8 +54,8 @@ pub fn History.timeline(self) -> List<Heard> {
   var timeline = List<Heard>()
   for _, recent in @by_process {
     first = timeline.size
-    for heard in recent.checkpoints { timeline.push(heard) }
-    for heard in recent.marks { timeline.push(heard) }
+    recent.checkpoints.copy_to(edit timeline)
+    recent.marks.copy_to(edit timeline)
     timeline[first..].sort_by(heard => heard.number)
   }
 
