@@ -1,0 +1,58 @@
+"""A helper for the scripts that give the built watchdog the largest record that a plan can have."""
+import contextlib
+import glob
+import shutil
+import subprocess
+import time
+
+import benches
+
+BURST = 50
+ENTRIES = 2 * benches.MAX_KEPT  # There are as many marks as checkpoints.
+
+
+def whole_records(stream, bytes_per_second=float("inf")):
+    """Reads to the end, and returns 0 if there was nothing, or 1 for a record with every entry."""
+    lines, end = 0, b""
+    while piece := stream.read(1 << 20):
+        assert lines or b'"rule": "out_of_order"' in piece, piece[:1000]
+        lines, end = lines + piece.count(b"\n"), (end + piece)[-1000:]
+        time.sleep(len(piece) / bytes_per_second)
+    if not end:
+        return 0
+
+    _, last_entry, after = end.partition(b'"checkpoint": "b"\n    }\n  ]\n}\n')
+    assert last_entry and lines - after.count(b"\n") == 15 + 5 * ENTRIES, (lines, end)
+    return 1
+
+
+def saved_records(bench):
+    return sum(whole_records(open(path, "rb")) for path in glob.glob(f"{bench.folder}/*.json"))
+
+
+@contextlib.contextmanager
+def after_violation(process_count, name_size, is_disk_lost=False):
+    """Fills the history with checkpoints and marks, and breaks the plan."""
+    names = [f"p{n}".ljust(name_size, "_") for n in range(process_count)]
+    cycle = [f"{name} {word}".encode() for word in ("a", "pedal", "b", "pedal") for name in names]
+    processes = [benches.process(name, marks=["pedal"]) for name in names]
+    with benches.running(processes, subprocess.PIPE, history=benches.MAX_KEPT // process_count) as bench:
+        bench.reset()
+        for sent in range(0, ENTRIES, BURST):
+            bench.send(*(cycle[n % len(cycle)] for n in range(sent, sent + BURST)))
+            assert bench.status().startswith(("standby", "permit"))
+
+        if is_disk_lost:
+            shutil.rmtree(bench.folder)
+        bench.send(f"{names[-1]} b".encode())
+        assert [bench.next_signal() for _ in range(4)] == ["standby", "permit", "hold", "stop"]
+        yield bench
+
+
+def shut_down(bench, bytes_per_second=float("inf")):
+    """Expects the record to be saved, or else printed with exit code 1. Returns the exit code."""
+    bench.watchdog.terminate()
+    printed = whole_records(bench.watchdog.stderr, bytes_per_second)
+    assert bench.watchdog.wait() == printed
+    assert printed or saved_records(bench) == 1
+    return printed
