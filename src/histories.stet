@@ -1,24 +1,37 @@
 // The latest checkpoints and marks of each process. Each has its own share of both, so that neither
 // a fast process nor a chatty mark can push out the last words of one that has gone silent.
 import ./messages { Message }
-import ./plans { Count, Name, Plan }
+import ./plans { Count, Name, Plan, Process }
 import ./rings { Ring }
 
-// `number` counts up as messages arrive, since two can have the same time.
-pub data Heard { process: Text, checkpoint: Text, at: MonotonicTime, number: Int }
+pub data Label { process: Text, checkpoint: Text, is_mark: Bool = false }
+
+// The label is shared, so long names take no more room or time than short ones. `number` counts up
+// as messages arrive, since two can have the same time.
+pub data Heard { label: Frozen<Label>, at: MonotonicTime, number: Int }
+
+// The label of each name that's in one process's plan.
+type Labels = Frozen<Map<Text, Frozen<Label>>>
 
 // What has been kept of one process.
-data Recent { mark_names: Frozen<Set<Text>>, checkpoints: Ring<Heard>, marks: Ring<Heard> }
+data Recent { labels: Labels, checkpoints: Ring<Heard>, marks: Ring<Heard> }
 
 pub type History { share: Count, by_process: Map<Name, Recent>, added: Int = 0 }
 
-fn Recent.new(mark_names: Frozen<Set<Text>>, share: Count) -> Recent {
-  Recent { mark_names, checkpoints: rings.new(share), marks: rings.new(share) }
+fn labels_of(process: Process) -> Labels {
+  checkpoints = process.steps.map(step => Label { process: process.name, checkpoint: step.from })
+  marks =
+    process.marks.map(mark => Label { process: process.name, checkpoint: mark, is_mark: true })
+  Frozen.of(Map.of(checkpoints + marks, label => (label.checkpoint, Frozen.of(label))))
+}
+
+fn Recent.new(labels: Labels, share: Count) -> Recent {
+  Recent { labels, checkpoints: rings.new(share), marks: rings.new(share) }
 }
 
 pub fn History.new(plan: Plan) -> History {
   by_process = Map.of(plan.processes, process => {
-    (process.name, Recent.new(Frozen.of(Set<Text>.of(process.marks)), plan.history))
+    (process.name, Recent.new(labels_of(process), plan.history))
   })
 
   History { share: plan.history, by_process }
@@ -28,13 +41,9 @@ pub fn History.new(plan: Plan) -> History {
 pub fn History.add(edit self, message: Message, at: MonotonicTime) {
   :checkpoint(process, checkpoint) = message else return
   edit recent = @by_process.get(process) else return
-  edit kept = if recent.mark_names.value.has(checkpoint) {
-    recent.marks
-  } else {
-    recent.checkpoints
-  }
-
-  kept.add(Heard { process, checkpoint, at, number: @added })
+  label = recent.labels.value.get(checkpoint) else Frozen.of(Label { process, checkpoint })
+  edit kept = if label.is_mark { recent.marks } else { recent.checkpoints }
+  kept.add(Heard { label, at, number: @added })
   @added += 1
 }
 
@@ -42,7 +51,7 @@ pub fn History.add(edit self, message: Message, at: MonotonicTime) {
 pub fn History.hand_over(edit self) -> History {
   var fresh = History { share: @share, by_process: Map() }
   for process, recent in @by_process {
-    fresh.by_process[process] = Recent.new(recent.mark_names, @share)
+    fresh.by_process[process] = Recent.new(recent.labels, @share)
   }
 
   replace(edit self, fresh)

@@ -8,11 +8,12 @@ test "each process keeps its own latest checkpoints, and they're merged by time"
   history.add(:checkpoint("pump", "tock"), at(11ms))
 
   kept = history.hand_over()
-  expect kept.timeline().map(heard => heard.checkpoint) == ["tick", "step_8", "step_9", "tock"]
+  expect kept.timeline().map(heard => heard.label.checkpoint)
+    == ["tick", "step_8", "step_9", "tock"]
   expect history.timeline().is_empty()
 }
 
-fn History.names(self) -> Text { @timeline().map(heard => heard.checkpoint).join(" ") }
+fn History.names(self) -> Text { @timeline().map(heard => heard.label.checkpoint).join(" ") }
 
 test "marks and checkpoints don't push each other out, before or after a hand-over" {
   var history = History.new(Plan { ..fixtures.plan_with_marks(), history: 2 })
@@ -48,6 +49,6 @@ test "the timeline matches a model that keeps everything" (share: Share, all: Li
   }
 
   kept.sort_by(((when, sender, _)) => (when, Int(sender)))
-  expect history.timeline().map(heard => (heard.at, heard.process, heard.checkpoint))
+  expect history.timeline().map(heard => (heard.at, heard.label.process, heard.label.checkpoint))
     == kept.map(((when, sender, word)) => (at(when), Text(sender.name), Text(word.name)))
 }

@@ -3,33 +3,45 @@ import io
 import json { Json }
 import time { Milliseconds }
 import ./causes { Cause }
-import ./histories { History }
+import ./histories { History, Label }
 import ./monitors { Violation }
 
 // The history may be very long, so it's shared, and only put in order when the record is written.
 pub data Record { time: Moment, cause: Cause, at: MonotonicTime, history: Frozen<History> }
 
-// What's in a record's file.
-data Contents { time: Moment, summary: Text, cause: Cause, recent: List<Entry> }
+// What a record's file has before `recent`.
+data Heading { time: Moment, summary: Text, cause: Cause }
 
-// `before` is the time from this checkpoint to the violation.
-data Entry { before: Milliseconds, process: Text, checkpoint: Text }
-
-Contents is Json
-Entry is Json { before as "ms_before" }
+Heading is Json
 
 // `time` is the date of the violation.
 pub fn Record.new(violation: Violation, take history: History, time: Moment) -> Record {
   Record { time, cause: violation.cause, at: violation.at, history: Frozen.of(history) }
 }
 
+// `recent` may have millions of entries, so they're written straight in their final layout.
 pub fn Record.text(self) -> Text {
-  recent = @history.value.timeline().map(heard => {
-    Entry { before: @at - heard.at, process: heard.process, checkpoint: heard.checkpoint }
-  })
+  heading = Heading { time: @time, summary: @cause.describe(), cause: @cause }
+  var text = "{json.pretty(json.encode(heading)).trim_suffix("\n\}")},\n  \"recent\": ["
+  timeline = @history.value.timeline()
+  for i, heard in timeline {
+    add_entry(edit text, @at - heard.at, heard.label.value)
+    text.add(if i + 1 < timeline.size { "," } else { "\n  " })
+  }
 
-  contents = Contents { time: @time, summary: @cause.describe(), cause: @cause, recent }
-  "{json.pretty(json.encode(contents))}\n"
+  text.add("]\n\}\n")
+  text
+}
+
+// `before` is the time from this checkpoint to the violation.
+fn add_entry(edit text: Text, before: Milliseconds, label: Label) {
+  text.add("\n    \{\n      \"ms_before\": ")
+  json.encode_to<Milliseconds>(before, edit text)
+  text.add(",\n      \"process\": ")
+  json.quote_into(edit text, label.process)
+  text.add(",\n      \"checkpoint\": ")
+  json.quote_into(edit text, label.checkpoint)
+  text.add("\n    \}")
 }
 
 // Saves the record in a file that's named for its time, and returns that name. It's safe to repeat

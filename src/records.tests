@@ -1,6 +1,7 @@
 import system { FakeDisk }
 import ./causes { MistimedStep }
 import ./fixtures { at }
+import ./plans { Name, Plan, Process }
 
 with Fs, Disk, FileInfo, FileControl = FakeDisk.new()
 
@@ -22,6 +23,44 @@ test "a record has the broken rule and the recent checkpoints" {
     {"ms_before":0,"process":"arm","checkpoint":"plan"}]}
     `
   expect early_step(1500us).text() == "{json.pretty(expected.replace("\n", ""))}\n"
+}
+
+data Contents { time: Moment, summary: Text, cause: Cause, recent: List<Entry> }
+data Entry { ms_before: Milliseconds, process: Text, checkpoint: Text }
+
+Contents is Json
+
+type Gap = Duration where 0s <= it <= 1000h
+
+test "a record is laid out as the library would" (process: Name, sent: List<(Name, Gap)>) {
+  var history = History.new(Plan {
+    ..fixtures.plan(),
+    history: 1 + sent.size,
+    processes: [Process { ..fixtures.arm(), name: process }],
+  })
+
+  var time = 0s, times = List<Duration>()
+  for (checkpoint, gap) in sent {
+    history.add(:checkpoint(process, checkpoint), at(time))
+    times.push(time)
+    time += gap
+  }
+
+  record = Record { ..early_step(1ms), at: at(time), history: Frozen.of(history) }
+  recent = List.filled_by(sent.size, i => Entry {
+    ms_before: time - times[i],
+    process,
+    checkpoint: sent[i].0,
+  })
+
+  contents = Contents {
+    time: record.time,
+    summary: record.cause.describe(),
+    cause: record.cause,
+    recent,
+  }
+
+  expect record.text() == "{json.pretty(json.encode(contents))}\n"
 }
 
 test "a record is saved once, and never over another from the same moment" {
