@@ -13,23 +13,35 @@ const no_answer = Saving.failed("the disk didn't answer in time")
 // The way to the thread that writes the records.
 pub locked port Writer = mailbox.Mailbox<Record, Saving>
 
-// A long history is slow to free, which would hold the watch up at the reset. So that thread keeps
-// each record until the next, and frees it then.
-shared port Latest = Shelf { keep }
-type Shelf { record: Record? = none }
-
-fn Shelf.keep(edit self, record: Record) { @record = record }
-
-// Writes each record that `save` is given, until it's canceled.
+// Writes each record that `save` is given, until it's canceled. A write has no limit on its time,
+// and goes on if its caller leaves, so a shutdown doesn't have to begin a large record again.
 pub fn serve(folder: Path) {
-  with Latest = Shelf {} {
-    mailbox.serve_each(Writer, record => {
-      claim last write(record, folder) returned result
-
-      Latest.keep(record)
-      write(record, folder)
-    })
+  claim before Writer.reply(ticket, outcome) {
+    last mailbox.receive<Record, Saving> returned some((asker, record))
+      and asker == ticket
+      and last write(written, folder) returned outcome
+      and written == record
   }
+
+  // A long history is slow to free, which would hold the watch up at the reset. So this thread
+  // keeps each record until the next, and frees it then.
+  var latest: (Record, Saving)? = none
+  while mailbox.receive(Writer) is some((ticket, record)) {
+    invariant if latest is some((kept, outcome)) {
+      last write(written, folder) returned outcome and written == kept
+    }
+
+    outcome: Saving = if latest is some((kept, :saved(name))) and kept == record {
+      :saved(name)
+    } else {
+      write(record, folder)
+    }
+
+    Writer.reply(ticket, outcome)
+    latest = (record, outcome)
+  }
+
+  Writer.close()
 }
 
 // Makes one attempt to save the record.
@@ -39,14 +51,16 @@ pub fn save(record: Record) -> Saving {
   mailbox.call(Writer, record) catch _ { no_answer }
 }
 
-// Most calls to a hung disk can be abandoned here, so that they don't hold up a shutdown.
+// Most calls to a hung disk can be abandoned here, so that they don't hold up a shutdown. A lack
+// of memory only ends the attempt.
 fn write(record: Record, folder: Path) -> Saving {
   claim if result is :saved(name) { Record.save(record, folder) returned name }
 
-  name = cores.without_blocking(() => record.save(folder)) catch e {
+  name = tasks.isolated(() => cores.without_blocking(() => record.save(folder))) catch e {
     return match e {
       io.Error(reason) => :failed(reason.unquoted())
       cores.Interrupted(_) => no_answer
+      tasks.StopReport(report) => :failed("{report}")
     }
   }
 
