@@ -26,6 +26,7 @@ None.
 12. A plan with no marks is judged and recorded just as it was before there were marks.
 13. No permit rests on a reset whose command ended before it was taken up, even by a kill.
 14. A listening robot gets `hold` and `stop` on time, whatever pulses it missed.
+15. No accepted `history` stops healthy software or loses a record.
 
 ## Other rules that a user would notice
 - A start doesn't count as a reset, since a kill just after a violation loses its record.
@@ -102,8 +103,10 @@ None.
   already been taken up. A caller withdraws its reset even by closing just its sending side.
 - A reset is refused while checkpoints are arriving faster than they can be read.
 - A record that can't be saved is tried again each second, and the status says why it failed. At a
-  shutdown it gets one more try of up to 3 s, and is then printed to standard error, with exit code 1.
+  shutdown it gets up to 3 s, for any try that's under way and one more, and is then printed to
+  standard error, with exit code 1.
 - SIGINT, SIGTERM and SIGHUP send `stop` at once, with no hold, and end the run with exit code 0.
   It's 101 if a line of output was left half written. If a hung disk won't let go, the signal itself
-  ends the run after 8 s.
+  ends the run after 8 s. A plan whose record can pass 25 MB gets 1 s more for each further 5 MB, so
+  that there's time to print it. A signal that comes while the plan is being read just ends the command.
 - Only one watchdog can use a folder at a time.

@@ -12,6 +12,7 @@ import ./loops
 import ./monitors
 import ./plans { Plan }
 import ./recorder { Writer }
+import ./records
 import ./robot
 import ./service
 import ./threads
@@ -41,8 +42,9 @@ claim never uses robot.Line.pulse except [watching.Watch.run]
 claim never uses recorder.Writer except [recorder.serve, recorder.save]
 claim never uses Datagrams.get_option except [open_endpoints, watching.Watch.check_losses]
 
-// How long a shutdown may take.
-const grace = service.last_save_time + 5s
+// A shutdown leaves time to print a record that it couldn't save, even to a terminal.
+const min_print_time = 5s
+const printed_bytes_per_ms = 5000
 
 // Watches robot software for checkpoints that come too early, too late or out of order, and
 // withholds permission to move.
@@ -128,8 +130,13 @@ fn open_endpoints(options: Run) -> service.Endpoints {
   service.Endpoints { checkpoints, robot: to_robot, operators }
 }
 
-fn run(file: cli.File, options: Run) -> u8 {
-  plan = read_plan(file)
+// Returns how long a shutdown may take.
+fn grace(plan: Plan) -> Duration {
+  print_time = Duration.from_ms(records.max_recent_bytes(plan) / printed_bytes_per_ms)
+  service.last_save_time + max(print_time, min_print_time)
+}
+
+fn run(plan: Plan, options: Run) -> u8 {
   folder = options.folder.path()
   _lock = claim_folder(folder)
   with Writer = mailbox.new(), Unprinted = announcements.new_queue() {
@@ -176,8 +183,10 @@ fn main() -> u8 {
   {
     match options.command {
       :check(plan) => check(plan)
-      :run(plan, run_options) =>
-        sockets.until_signal([:int, :term, :hup], grace, () => run(plan, run_options)).0
+      :run(file, run_options) => {
+        plan = read_plan(file)
+        sockets.until_signal([:int, :term, :hup], grace(plan), () => run(plan, run_options)).0
+      }
       :status(operator) => operate(operator, :status)
       :reset(operator) => operate(operator, control.Command.new_reset())
     }

@@ -5,6 +5,10 @@ import time { Milliseconds }
 import ./causes { Cause }
 import ./histories { History, Label }
 import ./monitors { Violation }
+import ./plans { Name, Plan }
+
+// The most bytes that an entry in `recent` has, apart from its names.
+const max_entry_overhead = 100
 
 // The history may be very long, so it's shared, and only put in order when the record is written.
 pub data Record { time: Moment, cause: Cause, at: MonotonicTime, history: Frozen<History> }
@@ -42,6 +46,19 @@ fn add_entry(edit text: Text, before: Milliseconds, label: Label) {
   text.add(",\n      \"checkpoint\": ")
   json.quote_into(edit text, label.checkpoint)
   text.add("\n    \}")
+}
+
+// Returns an upper bound on the bytes that a plan's own checkpoints and marks take in a record.
+pub fn max_recent_bytes(plan: Plan) -> Int {
+  plan.history * plan.processes.sum(process => {
+    max_entry_bytes(process.name, process.steps.map(step => step.from))
+      + max_entry_bytes(process.name, process.marks)
+  })
+}
+
+fn max_entry_bytes(process: Name, names: [Name]) -> Int {
+  longest = names.map(name => json.quote(name).size).max() else return 0
+  max_entry_overhead + json.quote(process).size + longest
 }
 
 // Saves the record in a file that's named for its time, and returns that name. It's safe to repeat

@@ -63,6 +63,31 @@ test "a record is laid out as the library would" (process: Name, sent: List<(Nam
   expect record.text() == "{json.pretty(json.encode(contents))}\n"
 }
 
+test "a full history takes most of the bytes that its plan allows for" (
+  name: Name,
+  mark: Name,
+  age: Gap,
+) {
+  marks: List<Name> = each([], ["!{mark}", "pedal"])
+  plan = Plan {
+    ..fixtures.plan(),
+    processes: [Process { ..fixtures.arm(), name: "!{name}", marks }, fixtures.pump()],
+  }
+
+  var history = History.new(plan)
+  empty = Record { ..early_step(1ms), at: at(age), history: Frozen.of(history) }
+  for _ in 0..plan.history {
+    for process in plan.processes {
+      for sent in [process.start] + process.marks.first_items(1) {
+        history.add(:checkpoint(process.name, sent), at(0s))
+      }
+    }
+  }
+
+  size = Record { ..empty, history: Frozen.of(history) }.text().size - empty.text().size
+  expect max_recent_bytes(plan) / 2 < size <= max_recent_bytes(plan)
+}
+
 test "a record is saved once, and never over another from the same moment" {
   io.make_folders("bench")
   (first, second) = (early_step(1ms), early_step(0ms))

@@ -12,17 +12,19 @@ ENTRIES = 2 * benches.MAX_KEPT  # There are as many marks as checkpoints.
 
 
 def whole_records(stream, bytes_per_second=float("inf")):
-    """Reads to the end, and returns 0 if there was nothing, or 1 for a record with every entry."""
-    lines, end = 0, b""
+    """Reads to the end, and returns 0 if there was no record, or 1 for one that has every entry.
+
+    It counts braces, and not lines, since a development build also prints notes on long tasks.
+    """
+    objects, end = 0, b""
     while piece := stream.read(1 << 20):
-        assert lines or b'"rule": "out_of_order"' in piece, piece[:1000]
-        lines, end = lines + piece.count(b"\n"), (end + piece)[-1000:]
+        assert objects or b"{" not in piece or b'"rule": "out_of_order"' in piece, piece[:1000]
+        objects, end = objects + piece.count(b"{"), (end + piece)[-10000:]
         time.sleep(len(piece) / bytes_per_second)
-    if not end:
+    if not objects:
         return 0
 
-    _, last_entry, after = end.partition(b'"checkpoint": "b"\n    }\n  ]\n}\n')
-    assert last_entry and lines - after.count(b"\n") == 15 + 5 * ENTRIES, (lines, end)
+    assert objects == 2 + ENTRIES and b'"checkpoint": "b"\n    }\n  ]\n}\n' in end, (objects, end)
     return 1
 
 
