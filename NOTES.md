@@ -1,17 +1,19 @@
 # Notes
 
 ## Open questions about the spec
-None.
+- Should `max_turns` also be refused on any other step that no cycle can take twice, such as the middle
+  one of `a`, `b`, `c`, `a`? It limits nothing there either, but is accepted.
 
 ## Rules that must always hold
 1. No permit pulse is sent after a violation until an operator resets the watchdog and every process
    completes a clean cycle. Restarting the watchdog is no way around that.
 2. A checkpoint off the legal path never extends a deadline.
 3. The first recorded cause is never overwritten, in memory or on disk.
-4. Every checkpoint that is out of order or dropped by the watchdog's socket is a violation. As long
-   as the watchdog keeps up, so is every one that is early, late or missing, and software that keeps
-   to its plan is never stopped. For this, a step's or a span's time may be off by up to
-   `max_lag_ms`.
+4. Every checkpoint that reaches the watchdog's socket, and is out of order or dropped there, is a
+   violation. As long as the watchdog keeps up and has its port to itself, so is every one that is
+   early, late or missing, and software that keeps to its plan is never stopped. For this, a step's
+   or a span's time may be off by up to `max_lag_ms`, and a span is timed from the first `from` after
+   a reset, so a reset in the middle of one can lead to `span_too_early`.
 5. A violation holds the robot at once and stops it after the hold time, whatever the disk, the
    terminal, an operator or a flood of checkpoints is doing.
 6. With `max_standby_ms`, no permit is first earned later than that after the reset.
@@ -26,7 +28,8 @@ None.
 12. A plan with no marks is judged and recorded just as it was before there were marks.
 13. No permit rests on a reset whose command ended before it was taken up, even by a kill.
 14. A listening robot gets `hold` and `stop` on time, whatever pulses it missed.
-15. No accepted `history` stops healthy software or loses a record.
+15. No accepted `history` stops healthy software or loses a record, given the room that README.md
+    names under Limits.
 
 ## Other rules that a user would notice
 - A start doesn't count as a reset, since a kill just after a violation loses its record.
@@ -109,4 +112,4 @@ None.
   It's 101 if a line of output was left half written. If a hung disk won't let go, the signal itself
   ends the run after 8 s. A plan whose record can pass 25 MB gets 1 s more for each further 5 MB, so
   that there's time to print it. A signal that comes while the plan is being read just ends the command.
-- Only one watchdog can use a folder at a time.
+- Only one watchdog can use a folder at a time, as long as nobody moves or replaces it.

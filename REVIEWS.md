@@ -1,4 +1,5 @@
 # Reviews
+Each describes the program as it was then. Bugs 1 to 5 have since been fixed.
 
 ## 2027-01-07, after marks were added
 I found three bugs, all with a large `history`. None gave a permit that shouldn't have been given,
