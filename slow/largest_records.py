@@ -8,8 +8,8 @@ import os
 import sys
 
 sys.path.insert(0, os.path.join(os.path.dirname(__file__), "..", "test"))
-import benches
-from full_records import after_violation, saved_records, shut_down
+from helpers import benches
+from helpers.large_records import after_violation, saved_records, shut_down
 
 
 def is_saved(bench):

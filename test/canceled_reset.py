@@ -4,7 +4,7 @@ import os
 import signal
 import time
 
-import benches
+from helpers import benches
 
 with benches.running([benches.process("arm")]) as bench:
     for ending in (signal.SIGTERM, signal.SIGKILL):

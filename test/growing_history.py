@@ -2,7 +2,7 @@
 """Fills the longest histories that the built watchdog accepts, and expects no burst of checkpoints to
 keep the thread that pulses busy for long. It goes by that thread's CPU time.
 """
-import benches
+from helpers import benches
 
 BURST, MAX_BUSY_MS = 100, 5
 

@@ -2,7 +2,7 @@
 """Shuts the built watchdog down just after a violation with the longest history that it accepts.
 slow/largest_records.py has more cases.
 """
-import full_records
+from helpers import large_records
 
-with full_records.after_violation(process_count=100, name_size=64) as bench:
-    full_records.shut_down(bench)
+with large_records.after_violation(process_count=100, name_size=64) as bench:
+    large_records.shut_down(bench)

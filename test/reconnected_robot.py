@@ -1,6 +1,6 @@
 #!/usr/bin/env python3
 """Has the robot of the built watchdog miss a signal, which a real socket reports at its next write."""
-import benches
+from helpers import benches
 
 for wanted in ("hold", "stop"):
     with benches.running([benches.process("arm")], hold_ms=600000) as bench:

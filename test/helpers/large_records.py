@@ -1,11 +1,11 @@
-"""A helper for the scripts that give the built watchdog the largest record that a plan can have."""
+"""Gives the built watchdog the largest record that a plan can have."""
 import contextlib
 import glob
 import shutil
 import subprocess
 import time
 
-import benches
+from helpers import benches
 
 BURST = 50
 ENTRIES = 2 * benches.MAX_KEPT  # There are as many marks as checkpoints.

@@ -1,4 +1,4 @@
-"""A helper for the scripts beside it: runs the built watchdog, $PROGRAM, with a robot to hear it."""
+"""Runs the built watchdog, $PROGRAM, with a robot to hear it."""
 import contextlib
 import json
 import os
