@@ -20,7 +20,7 @@ def is_saved(bench):
 
 for process_count, name_size in [(1, 3), (100, 200), (10, 1000)]:
     with after_violation(process_count, name_size) as bench:
-        benches.wait_until(lambda: is_saved(bench))
+        benches.wait_until(lambda: is_saved(bench), patience=60)
         bench.reset()
         assert saved_records(bench) == 1
 

@@ -1,25 +1,23 @@
 #!/usr/bin/env python3
 """Ends a real `reset` command while the built watchdog is paused."""
-import os
 import signal
+import subprocess
 import time
 
 from helpers import benches
 
-with benches.running([benches.process("arm")]) as bench:
+with benches.running() as bench:
     for ending in (signal.SIGTERM, signal.SIGKILL):
-        bench.watchdog.send_signal(signal.SIGSTOP)
-        os.waitpid(bench.watchdog.pid, os.WUNTRACED)
-        operator = bench.start_reset()
-        time.sleep(0.5)
-        operator.send_signal(ending)
-        assert operator.wait() == -ending
+        with bench.paused():
+            operator = subprocess.Popen(bench.command_line("reset"))
+            time.sleep(0.5)
+            operator.send_signal(ending)
+            assert operator.wait() == -ending
 
-        bench.watchdog.send_signal(signal.SIGCONT)
         time.sleep(0.2)
-        bench.send(b"arm a", b"arm b", b"arm a")
-        assert bench.status() == "stop: waiting for the first reset"
+        bench.send_clean_cycle()
+        assert bench.status() == "stop: waiting for the first reset\n"
 
     bench.reset()
-    bench.send(b"arm a", b"arm b", b"arm a")
+    bench.send_clean_cycle()
     assert [bench.next_signal(), bench.next_signal()] == ["standby", "permit"]

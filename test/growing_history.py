@@ -14,14 +14,14 @@ def slow_bursts(process_count, sent_names):
     processes = [benches.process(name, marks=["pedal"]) for name in names]
     history = benches.MAX_KEPT // process_count
     slow = {}
-    with benches.running(processes, history=history) as bench:
+    with benches.running(processes=processes, history=history) as bench:
         bench.reset()
         used = bench.cpu_ms()
 
         # It goes on a little, so that the oldest are pushed out.
         for sent in range(0, process_count * (history + 100), BURST):
-            bench.send(*(cycle[n % len(cycle)] for n in range(sent, sent + BURST)))
-            assert bench.status().startswith(("standby", "permit"))
+            burst = (cycle[n % len(cycle)] for n in range(sent, sent + BURST))
+            assert bench.status_after(burst).startswith(("standby", "permit"))
             before, used = used, bench.cpu_ms()
             if used - before > MAX_BUSY_MS:
                 slow[sent] = used - before

@@ -3,11 +3,11 @@
 from helpers import benches
 
 for wanted in ("hold", "stop"):
-    with benches.running([benches.process("arm")], hold_ms=600000) as bench:
+    with benches.running(hold_ms=600000) as bench:
         bench.reset()
         assert bench.next_signal() == "standby"
         bench.robot.close()
-        bench.send(b"arm a", b"arm b", b"arm a")
+        bench.send_clean_cycle()
         assert bench.status().startswith("permit")
 
         bench.connect_robot()
@@ -15,4 +15,4 @@ for wanted in ("hold", "stop"):
             bench.send(b"arm a")
         else:
             bench.watchdog.terminate()
-        assert bench.robot.recv(100).decode() == f"{wanted} 4\n"
+        assert bench.next_pulse() == f"{wanted} 4\n"

@@ -1,6 +1,5 @@
 """Gives the built watchdog the largest record that a plan can have."""
 import contextlib
-import glob
 import shutil
 import subprocess
 import time
@@ -29,7 +28,7 @@ def whole_records(stream, bytes_per_second=float("inf")):
 
 
 def saved_records(bench):
-    return sum(whole_records(open(path, "rb")) for path in glob.glob(f"{bench.folder}/*.json"))
+    return sum(whole_records(open(path, "rb")) for path in bench.record_paths())
 
 
 @contextlib.contextmanager
@@ -38,11 +37,12 @@ def after_violation(process_count, name_size, is_disk_lost=False):
     names = [f"p{n}".ljust(name_size, "_") for n in range(process_count)]
     cycle = [f"{name} {word}".encode() for word in ("a", "pedal", "b", "pedal") for name in names]
     processes = [benches.process(name, marks=["pedal"]) for name in names]
-    with benches.running(processes, subprocess.PIPE, history=benches.MAX_KEPT // process_count) as bench:
+    history = benches.MAX_KEPT // process_count
+    with benches.running(processes=processes, history=history, stderr=subprocess.PIPE) as bench:
         bench.reset()
         for sent in range(0, ENTRIES, BURST):
-            bench.send(*(cycle[n % len(cycle)] for n in range(sent, sent + BURST)))
-            assert bench.status().startswith(("standby", "permit"))
+            burst = (cycle[n % len(cycle)] for n in range(sent, sent + BURST))
+            assert bench.status_after(burst).startswith(("standby", "permit"))
 
         if is_disk_lost:
             shutil.rmtree(bench.folder)
