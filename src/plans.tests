@@ -1,212 +1,34 @@
-fn step(from: Str, to: Str, min_ms: Str = "1", max_ms: Str = "5") -> Text {
-  "\{\"from\":\"{from}\",\"to\":\"{to}\",\"min_ms\":{min_ms},\"max_ms\":{max_ms}\}"
+import ./drafts { Draft, DraftProcess, DraftSpan, DraftStep, plan_of, process, span, step }
+
+// The checkpoints of a drawn plan.
+type Spot = a | b | c | d | e
+type Least = Int where 0 <= it <= 5
+
+// Returns a plan whose one process, the arm, starts at `a`.
+fn arm_plan(
+  steps: List<DraftStep>,
+  spans: List<DraftSpan>? = none,
+  marks: List<Text>? = none,
+) -> Draft {
+  plan_of([process("arm", "a", steps, spans, marks)])
 }
 
-fn arm(steps: [Text]) -> Text {
-  "\{\"name\":\"arm\",\"start\":\"a\",\"steps\":[{steps.join(",")}]\}"
-}
+const heartbeat: List<DraftStep> = [step("a", "a")]
+const round_trip: List<DraftStep> = [step("a", "b"), step("b", "a")]
 
-fn plan_of(processes: [Text]) -> Text {
-  "\{\"pulse_ms\":20,\"hold_ms\":500,\"processes\":[{processes.join(",")}]\}"
-}
-
-fn refusal(source: Str) -> Text {
+fn refusal_of_file(source: Str) -> Text {
   _ = parse(source) catch e { return e.reason }
   "accepted"
 }
 
-fn refusal_of_steps(steps: [Text]) -> Text { refusal(plan_of([arm(steps)])) }
-
-test "times are read as milliseconds, with fractions" {
-  plan = parse(plan_of([arm([step("a", "a", "0.25", "1.5")])]))
-  expect plan.pulse_interval == 20ms and plan.hold_time == 500ms
-  expect plan.processes[0].steps == [Step { from: "a", to: "a", shortest: 250us, longest: 1500us }]
-}
-
-fn plan_with(setting: Str) -> Text {
-  plan_of([arm([step("a", "a")])]).replace(`"hold_ms"`, "{setting},\"hold_ms\"")
-}
-
-test "the longest lag is 50 ms unless it's set, and has to be above 0" {
-  expect parse(plan_of([arm([step("a", "a")])])).max_lag == 50ms
-  expect parse(plan_with(`"max_lag_ms":2.5`)).max_lag == 2500us
-  expect refusal(plan_with("\"max_lag_ms\":{each("0", "-1")}")).ends_with("must be above 0")
-}
-
-test "standby has no limit unless one is set, which has to be above 0" {
-  expect parse(plan_of([arm([step("a", "a")])])).max_standby is none
-  expect parse(plan_with(`"max_standby_ms":1500.5`)).max_standby == 1_500_500us
-  expect refusal(plan_with("\"max_standby_ms\":{each("0", "-1")}")).ends_with("must be above 0")
-}
-
-test "a step's turns have no limit unless one is set, which is a whole number above 0" {
-  limited = plan_of([arm([limited_step("b", "b", "N"), step("a", "b"), step("b", "a")])])
-  expect parse(limited.replace("N", "3")).processes[0].steps[0].max_turns == 3
-  expect refusal(limited.replace("N", each("0", "-1"))).ends_with("must be above 0")
-  expect refusal(limited.replace("N", each("1.5", `"3"`))).contains("max_turns")
-}
-
-fn span(from: Str, to: Str, min_ms: Str = "0", max_ms: Str = "50", unless: [Str] = []) -> Text {
-  limits = step(from, to, min_ms, max_ms)
-  if unless.is_empty() { return limits }
-  limits.replace("\}", ",\"unless\":{json.encode(unless.map(name => copy name))}\}")
-}
-
-fn plan_with_spans(steps: [Text], spans: [Text]) -> Text {
-  plan_of([arm(steps).replace(`"steps"`, "\"spans\":[{spans.join(",")}],\"steps\"")])
-}
-
-test "a span's limits are read like a step's, and unless is optional" {
-  steps = [step("a", "a"), step("a", "b"), step("b", "a")]
-  plan = parse(plan_with_spans(steps, [span("a", "a", "0.5", "1.5", ["b"]), span("a", "b")]))
-  expect plan.processes[0].spans == [
-    Span { from: "a", to: "a", shortest: 500us, longest: 1500us, unless: ["b"] },
-    Span { from: "a", to: "b", shortest: 0ms, longest: 50ms },
-  ]
-
-  (bad, reason) = each(
-    (span("a", "b", "6", "5"), "min_ms is above max_ms"),
-    (span("a", "b", "-1", "5"), "can't be negative"),
-    (span("a", "b", "0", "0"), "must be above 0"),
-    (span("a", "b", "0", `5,"until":[]`), "isn't allowed here"),
-  )
-  expect refusal(plan_with_spans(steps, [bad])).contains(reason)
-}
-
-test "a path may branch, loop, and lead into the cycle from outside it" {
-  steps = [step("boot", "a"), step("a", "b"), step("b", "b"), step("b", "a"), step("a", "a")]
-  expect refusal_of_steps(steps) == "accepted"
-
-  retrying: List<Text> = [
-    step("a", "b"),
-    step("b", "retry"),
-    step("retry", "retry"),
-    step("retry", "a"),
-  ]
-  expect refusal_of_steps([step("boot", "a")] + retrying) == "accepted"
-}
-
-test "paths that are ambiguous or can't be kept to are refused" {
-  expect refusal_of_steps([step("a", "a"), step("a", "a", "2", "9")])
-    == "arm: the step from a to a is listed twice"
-  expect refusal_of_steps([step("a", "a"), step("a", "typo")]) == "arm: no step leaves typo"
-  expect refusal_of_steps([step("a", "b"), step("b", "b")]) == "arm: no path leads from a back to a"
-  expect refusal_of_steps([]) == "arm: no path leads from a back to a"
-}
-
-test "a dead end is refused in any process, even out of reach, but after other mistakes" {
-  cycle: List<Text> = [step("a", "b"), step("b", "a")]
-  expect refusal_of_steps(cycle + [step("spare", "spare")])
-    == "arm: no path leads from spare back to a"
-
-  search = cycle + [step("b", "search"), step("widen", "search"), step("search", "widen")]
-  expect refusal(plan_of([arm(cycle), arm(search).replace("arm", "vision")]))
-    == "vision: no path leads from widen back to a"
-
-  expect refusal_of_steps(search + [step("b", "typo")]) == "arm: no step leaves typo"
-  expect refusal_of_steps(search + cycle) == "arm: the step from a to b is listed twice"
-  expect refusal_of_steps([step("b", "b"), step("a", "b")]) == "arm: no path leads from a back to a"
-}
-
-test "impossible times and names are refused" {
-  expect refusal_of_steps([step("a", "a", "6", "5")]).ends_with("min_ms is above max_ms")
-  expect refusal_of_steps([step("a", "a", "-1", "5")]).ends_with("can't be negative")
-  expect refusal_of_steps([step("a", "a", "0", "0")]).ends_with("must be above 0")
-  expect refusal_of_steps([step("a", "a", "0", "1e300")]).contains("max_ms")
-  expect refusal_of_steps([step("a", each("", "b c", "é"))]).contains("must be one word")
-}
-
-test "a plan needs processes with names of their own, and no unknown fields" {
-  process = arm([step("a", "a")])
-  expect refusal(plan_of([])).ends_with("there are no processes to watch")
-  expect refusal(plan_of([process, process])) == "arm is listed twice"
-  expect refusal(plan_of([process]).replace("hold_ms", "hold")).contains("hold")
-
-  // An optional field that's misspelled would otherwise get its default.
-  misspelled = plan_of([process]).replace(`"hold_ms"`, `"max_backlg":5,"hold_ms"`)
-  expect refusal(misspelled).contains("max_backlg")
-}
-
-test "every process of a long plan is kept, in order" {
-  names = List.filled_by(100, n => "joint_{n}")
-  processes = names.map(name => arm([step("a", "a")]).replace("arm", name))
-  expect parse(plan_of(processes)).processes.map(process => process.name) == names
-}
+fn refusal(draft: Draft) -> Text { refusal_of_file(draft.file()) }
+fn refusal_of_steps(steps: List<DraftStep>) -> Text { refusal(arm_plan(steps)) }
 
 // Whether a walk of at most `length` steps leads from this checkpoint to the start.
 fn leads_to_start(steps: [(Str, Str)], checkpoint: Str, length: Int) -> Bool {
   length > 0 and steps.any(((from, to)) => {
     from == checkpoint and (to == "a" or leads_to_start(steps, to, length - 1))
   })
-}
-
-test "of all the paths among three checkpoints, just those that always lead back are accepted" {
-  names: [Str; 3] = ["a", "b", "c"]
-  for chosen in 0..512 {
-    var steps = List<(Str, Str)>()
-    for bit in 0..9 {
-      if ((chosen >> bit) & 1) == 1 { steps.push((names[bit / 3], names[bit % 3])) }
-    }
-
-    has_dead_end = steps.any(((from, to)) => {
-      not leads_to_start(steps, from, 3) or not leads_to_start(steps, to, 3)
-    })
-
-    is_accepted = refusal_of_steps(steps.map(((from, to)) => step(from, to))) == "accepted"
-    expect is_accepted == (leads_to_start(steps, "a", 3) and not has_dead_end)
-  }
-}
-
-type Spot = a | b | c | d | e
-
-test "the dead end that's named is the first that a step leaves" (drawn: List<(Spot, Spot)>) {
-  // The start is on a cycle and each spot has a step, so that there's no other mistake.
-  var steps = List<(Str, Str)>()
-  for (from, to) in drawn { steps.push_unique((from.name, to.name)) }
-  for (_, to) in drawn { steps.push_unique((to.name, to.name)) }
-  steps.push_unique(("a", "a"))
-
-  dead_end = steps.first_where(((from, _)) => not leads_to_start(steps, from, 5))
-  expect refusal_of_steps(steps.map(((from, to)) => step(from, to)))
-    == if dead_end is some((from, _)) {
-      "arm: no path leads from {from} back to a"
-    } else {
-      "accepted"
-    }
-}
-
-fn refusal_of_spans(spans: [Text]) -> Text {
-  steps = [step("a", "b", "2"), step("b", "c", "2.5"), step("c", "a"), step("a", "c", "5")]
-  refusal(plan_with_spans(steps, spans)).trim_prefix("arm: the span from ")
-}
-
-test "a span that's ambiguous or can never close in time is refused" {
-  (spans, reason): (List<Text>, Str) = each(
-    ([span("x", "y", unless: ["z"])], "x to y names x, which isn't one of its checkpoints"),
-    ([span("a", "y", unless: ["z"])], "a to y names y, which isn't one of its checkpoints"),
-    ([span("a", "b", unless: ["b", "z"])], "a to b names z, which isn't one of its checkpoints"),
-    ([span("a", "b"), span("a", "b", unless: ["z"])], "a to b names z, which"),
-    ([span("a", "b"), span("a", "b", unless: ["b"])], "a to b is listed twice"),
-    ([span("a", "b", unless: ["b"])], "a to b has no path that avoids b"),
-    ([span("a", "a", unless: ["b", "c"])], "a to a has no path that avoids b and c"),
-    (
-      [span("a", "c", "0", "4.499")],
-      "a to c takes at least 4.5ms, over its longest time of 4.499ms",
-    ),
-    ([span("a", "c", "0", "4.5", ["b"])], "a to c takes at least 5ms"),
-    ([span("a", "a", "0", "5"), span("x", "a")], "a to a takes at least 5.5ms"),
-    ([span("a", "c", "0", "4.5", ["a"]), span("c", "a"), span("a", "a", "0", "5.5")], "accepted"),
-  )
-  expect refusal_of_spans(spans).starts_with(reason)
-}
-
-test "a span's mistake comes after its own process's others, and before the next process's" {
-  dead_end = [step("a", "a"), step("b", "b")]
-  expect refusal(plan_with_spans(dead_end, [span("a", "x")]))
-    == "arm: no path leads from b back to a"
-
-  first = arm([step("a", "a")]).replace(`"steps"`, "\"spans\":[{span("a", "x")}],\"steps\"")
-  expect refusal(plan_of([first, arm(dead_end).replace("arm", "vision")])).contains("names x")
 }
 
 // Returns the least time of any walk of one to `length` steps that closes the span.
@@ -226,7 +48,164 @@ fn least_walk(
     .min()
 }
 
-type Least = Int where 0 <= it <= 5
+test "times are read as milliseconds, with fractions" {
+  plan = parse(arm_plan([step("a", "a", 0.25, 1.5)]).file())
+  expect plan.pulse_interval == 20ms and plan.hold_time == 500ms
+  expect plan.processes[0].steps == [Step { from: "a", to: "a", shortest: 250us, longest: 1500us }]
+}
+
+test "the longest lag is 50 ms unless it's set, and has to be above 0" {
+  plan = arm_plan(heartbeat)
+  expect parse(plan.file()).max_lag == 50ms
+  expect parse(Draft { ..plan, max_lag_ms: 2.5 }.file()).max_lag == 2500us
+  expect refusal(Draft { ..plan, max_lag_ms: each(0.0, -1.0) }).ends_with("must be above 0")
+}
+
+test "standby has no limit unless one is set, which has to be above 0" {
+  plan = arm_plan(heartbeat)
+  expect parse(plan.file()).max_standby is none
+  expect parse(Draft { ..plan, max_standby_ms: 1500.5 }.file()).max_standby == 1_500_500us
+  expect refusal(Draft { ..plan, max_standby_ms: each(0.0, -1.0) }).ends_with("must be above 0")
+}
+
+test "a step's turns have no limit unless one is set, which is a whole number above 0" {
+  limited = arm_plan([step("b", "b", max_turns: 3)] + round_trip)
+  expect parse(limited.file()).processes[0].steps[0].max_turns == 3
+  expect refusal_of_steps([step("b", "b", max_turns: each(0, -1))] + round_trip)
+    .ends_with("must be above 0")
+
+  not_whole = each(`"max_turns":1.5`, `"max_turns":"3"`)
+  expect refusal_of_file(limited.file_with_typo(`"max_turns":3`, not_whole)).contains("max_turns")
+}
+
+test "a span's limits are read like a step's, and unless is optional" {
+  steps = [step("a", "a", min_ms: 1)] + round_trip
+  plan = parse(arm_plan(steps, [span("a", "a", 0.5, 1.5, unless: ["b"]), span("a", "b")]).file())
+  expect plan.processes[0].spans == [
+    Span { from: "a", to: "a", shortest: 500us, longest: 1500us, unless: ["b"] },
+    Span { from: "a", to: "b", shortest: 0ms, longest: 50ms },
+  ]
+
+  expect refusal(arm_plan(steps, [span("a", "b", 6, 5)])).contains("min_ms is above max_ms")
+  expect refusal(arm_plan(steps, [span("a", "b", -1, 5)])).contains("can't be negative")
+  expect refusal(arm_plan(steps, [span("a", "b", 0, 0)])).contains("must be above 0")
+
+  misspelled = arm_plan(steps, [span("a", "b", unless: [])]).file_with_typo("unless", "until")
+  expect refusal_of_file(misspelled).contains("isn't allowed here")
+}
+
+test "a path may branch, loop, and lead into the cycle from outside it" {
+  steps = [step("boot", "a"), step("a", "b"), step("b", "b"), step("b", "a"), step("a", "a")]
+  expect refusal_of_steps(steps) == "accepted"
+
+  retrying = [step("a", "b"), step("b", "retry"), step("retry", "retry"), step("retry", "a")]
+  expect refusal_of_steps([step("boot", "a")] + retrying) == "accepted"
+}
+
+test "paths that are ambiguous or can't be kept to are refused" {
+  expect refusal_of_steps([step("a", "a"), step("a", "a", 2, 9)])
+    == "arm: the step from a to a is listed twice"
+  expect refusal_of_steps([step("a", "a"), step("a", "typo")]) == "arm: no step leaves typo"
+  expect refusal_of_steps([step("a", "b"), step("b", "b")]) == "arm: no path leads from a back to a"
+  expect refusal_of_steps([]) == "arm: no path leads from a back to a"
+}
+
+test "a dead end is refused in any process, even out of reach, but after other mistakes" {
+  expect refusal_of_steps(round_trip + [step("spare", "spare")])
+    == "arm: no path leads from spare back to a"
+
+  search = round_trip + [step("b", "search"), step("widen", "search"), step("search", "widen")]
+  expect refusal(plan_of([process("arm", "a", round_trip), process("vision", "a", search)]))
+    == "vision: no path leads from widen back to a"
+
+  expect refusal_of_steps(search + [step("b", "typo")]) == "arm: no step leaves typo"
+  expect refusal_of_steps(search + round_trip) == "arm: the step from a to b is listed twice"
+  expect refusal_of_steps([step("b", "b"), step("a", "b")]) == "arm: no path leads from a back to a"
+}
+
+test "impossible times and names are refused" {
+  expect refusal_of_steps([step("a", "a", 6, 5)]).ends_with("min_ms is above max_ms")
+  expect refusal_of_steps([step("a", "a", -1, 5)]).ends_with("can't be negative")
+  expect refusal_of_steps([step("a", "a", 0, 0)]).ends_with("must be above 0")
+  expect refusal_of_steps([step("a", "a", 0, 1e300)]).contains("max_ms")
+  expect refusal_of_steps([step("a", each("", "b c", "é"))]).contains("must be one word")
+}
+
+test "a plan needs processes with names of their own, and no unknown fields" {
+  plan = arm_plan(heartbeat)
+  expect refusal(plan_of([])).ends_with("there are no processes to watch")
+  expect refusal(plan_of(plan.processes + plan.processes)) == "arm is listed twice"
+  expect refusal_of_file(plan.file_with_typo("hold_ms", "hold")).contains("hold")
+
+  // An optional field that's misspelled would otherwise get its default.
+  misspelled = Draft { ..plan, max_backlog: 5 }.file_with_typo("max_backlog", "max_backlg")
+  expect refusal_of_file(misspelled).contains("max_backlg")
+}
+
+test "every process of a long plan is kept, in order" {
+  names = List.filled_by(100, n => "joint_{n}")
+  plan = plan_of(names.map(name => process(name, "a", heartbeat)))
+  expect parse(plan.file()).processes.map(kept => kept.name) == names
+}
+
+test "of all the paths among three checkpoints, just those that always lead back are accepted" {
+  names: [Str; 3] = ["a", "b", "c"]
+  for chosen in 0..512 {
+    var steps = List<(Str, Str)>()
+    for bit in 0..9 {
+      if ((chosen >> bit) & 1) == 1 { steps.push((names[bit / 3], names[bit % 3])) }
+    }
+
+    has_dead_end = steps.any(((from, to)) => {
+      not leads_to_start(steps, from, 3) or not leads_to_start(steps, to, 3)
+    })
+
+    is_accepted = refusal_of_steps(steps.map(((from, to)) => step(from, to))) == "accepted"
+    expect is_accepted == (leads_to_start(steps, "a", 3) and not has_dead_end)
+  }
+}
+
+test "the dead end that's named is the first that a step leaves" (drawn: List<(Spot, Spot)>) {
+  // The start is on a cycle and each spot has a step, so that there's no other mistake.
+  var steps = List<(Str, Str)>()
+  for (from, to) in drawn { steps.push_unique((from.name, to.name)) }
+  for (_, to) in drawn { steps.push_unique((to.name, to.name)) }
+  steps.push_unique(("a", "a"))
+
+  dead_end = steps.first_where(((from, _)) => not leads_to_start(steps, from, 5))
+  expect refusal_of_steps(steps.map(((from, to)) => step(from, to)))
+    == if dead_end is some((from, _)) {
+      "arm: no path leads from {from} back to a"
+    } else {
+      "accepted"
+    }
+}
+
+test "a span that's ambiguous or can never close in time is refused" {
+  steps = [step("a", "b", 2), step("b", "c", 2.5), step("c", "a", 1), step("a", "c", 5)]
+  (spans, reason): (List<DraftSpan>, Str) = each(
+    ([span("x", "y", unless: ["z"])], "x to y names x, which isn't one of its checkpoints"),
+    ([span("a", "y", unless: ["z"])], "a to y names y, which isn't one of its checkpoints"),
+    ([span("a", "b", unless: ["b", "z"])], "a to b names z, which isn't one of its checkpoints"),
+    ([span("a", "b"), span("a", "b", unless: ["z"])], "a to b names z, which"),
+    ([span("a", "b"), span("a", "b", unless: ["b"])], "a to b is listed twice"),
+    ([span("a", "b", unless: ["b"])], "a to b has no path that avoids b"),
+    ([span("a", "a", unless: ["b", "c"])], "a to a has no path that avoids b and c"),
+    ([span("a", "c", 0, 4.499)], "a to c takes at least 4.5ms, over its longest time of 4.499ms"),
+    ([span("a", "c", 0, 4.5, unless: ["b"])], "a to c takes at least 5ms"),
+    ([span("a", "a", 0, 5), span("x", "a")], "a to a takes at least 5.5ms"),
+    ([span("a", "c", 0, 4.5, unless: ["a"]), span("c", "a"), span("a", "a", 0, 5.5)], "accepted"),
+  )
+  expect refusal(arm_plan(steps, spans)).trim_prefix("arm: the span from ").starts_with(reason)
+}
+
+test "a span's mistake comes after its own process's others, and before the next process's" {
+  dead_end = [step("a", "a"), step("b", "b")]
+  expect refusal(arm_plan(dead_end, [span("a", "x")])) == "arm: no path leads from b back to a"
+
+  first = process("arm", "a", heartbeat, [span("a", "x")])
+  expect refusal(plan_of([first, process("vision", "a", dead_end)])).contains("names x")
+}
 
 test "a span is refused just when no walk closes it in time" (
   drawn: List<(Spot, Spot, Least)>,
@@ -242,11 +221,9 @@ test "a span is refused just when no walk closes it in time" (
   }
 
   unless = barred.filter_map(spot => spot)
-  outcome = refusal(
-    plan_with_spans(steps.map(((here, next, ms)) => step(here.name, next.name, "{ms}")), [
-      span(from.name, to.name, "0", "{longest + 1}", unless.map(spot => spot.name)),
-    ])
-  )
+  outcome = refusal(arm_plan(steps.map(((here, next, ms)) => step(here.name, next.name, F64(ms))), [
+    span(from.name, to.name, 0, F64(longest + 1), unless.map(spot => spot.name)),
+  ]))
   match least_walk(steps, from, to, unless, 5) {
     none => expect outcome.contains("has no path")
     some(ms) if ms > longest + 1 => expect outcome.contains("takes at least {ms}ms,")
@@ -254,17 +231,12 @@ test "a span is refused just when no walk closes it in time" (
   }
 }
 
-// The arm goes between `a` and `b`.
-fn arm_with_marks(marks: [Text], spans: [Text] = []) -> Text {
-  fields = "\"marks\":{json.encode(copy marks)},\"spans\":[{spans.join(",")}]"
-  arm([step("a", "b"), step("b", "a")]).replace(`"steps"`, "{fields},\"steps\"")
-}
-
 test "marks are optional, and their names have the form of a checkpoint's" {
-  expect parse(plan_of([arm_with_marks([])]))
-    == parse(plan_of([arm([step("a", "b"), step("b", "a")])]))
-  expect parse(plan_of([arm_with_marks(["pedal", "A"])])).processes[0].marks == ["pedal", "A"]
-  expect refusal(plan_of([arm_with_marks([each("", "b c", "é")])])).contains("must be one word")
+  expect parse(arm_plan(round_trip, spans: [], marks: []).file())
+    == parse(arm_plan(round_trip).file())
+  expect parse(arm_plan(round_trip, marks: ["pedal", "A"]).file()).processes[0].marks
+    == ["pedal", "A"]
+  expect refusal(arm_plan(round_trip, marks: [each("", "b c", "é")])).contains("must be one word")
 }
 
 test "the mark that's named is the first that's a checkpoint or a repeat" (drawn: List<Spot>) {
@@ -274,22 +246,20 @@ test "the mark that's named is the first that's a checkpoint or a repeat" (drawn
     if marks[..i].has(marks[i]) { "arm: the mark {marks[i]} is listed twice" } else { none }
   })
 
-  expect refusal(plan_of([arm_with_marks(marks)])) == (mistakes.first() else "accepted")
+  expect refusal(arm_plan(round_trip, marks: marks)) == (mistakes.first() else "accepted")
 }
 
 test "a mark's mistake comes after its own process's others, and before the next process's" {
   with_mark = each(span("pedal", "a"), span("a", "pedal"), span("a", "b", unless: ["pedal"]))
-  expect refusal(plan_of([arm_with_marks(["a", "pedal"], [with_mark])]))
+  expect refusal(arm_plan(round_trip, [with_mark], marks: ["a", "pedal"]))
     .ends_with("names pedal, which isn't one of its checkpoints")
 
-  dead_end = arm_with_marks(["c"]).replace(`"to":"a"`, `"to":"c"`)
-  expect refusal(plan_of([dead_end])) == "arm: no step leaves c"
-  expect refusal(plan_of([arm_with_marks(["b"]), dead_end.replace("\"arm", "\"vision")]))
-    == "arm: the mark b is also a checkpoint"
-}
+  dead_end = [step("a", "b"), step("b", "c")]
+  expect refusal(arm_plan(dead_end, marks: ["c"])) == "arm: no step leaves c"
 
-fn limited_step(from: Str, to: Str, max_turns: Str = "1") -> Text {
-  step(from, to, max_ms: "5,\"max_turns\":{max_turns}")
+  first = process("arm", "a", round_trip, marks: ["b"])
+  expect refusal(plan_of([first, process("vision", "a", dead_end, marks: ["c"])]))
+    == "arm: the mark b is also a checkpoint"
 }
 
 test "the max_turns that's named is the first at the start" (drawn: List<(Spot, Spot, Bool)>) {
@@ -302,7 +272,7 @@ test "the max_turns that's named is the first at the start" (drawn: List<(Spot, 
   }
 
   outcome = refusal_of_steps(steps.map(((from, to, is_limited)) => {
-    if is_limited { limited_step(from.name, to.name) } else { step(from.name, to.name) }
+    step(from.name, to.name, max_turns: if is_limited { 1 } else { none })
   }))
 
   match steps.first_where(((from, to, is_limited)) => is_limited and [from, to].has(:a)) {
@@ -314,24 +284,24 @@ test "the max_turns that's named is the first at the start" (drawn: List<(Spot, 
 }
 
 test "a max_turns at the start comes after its own process's mistakes, and before the next's" {
-  limited = limited_step("a", "a")
+  limited = step("a", "a", max_turns: 1)
   expect refusal_of_steps([limited, step("b", "b")]) == "arm: no path leads from b back to a"
-  expect refusal(plan_with_spans([limited], [span("a", "x")])).contains("names x")
-  expect refusal(plan_of([arm([limited]), arm([]).replace("arm", "vision")])).contains("no effect")
+  expect refusal(arm_plan([limited], [span("a", "x")])).contains("names x")
+  expect refusal(plan_of([process("arm", "a", [limited]), process("vision", "a", [])]))
+    .contains("no effect")
 }
 
 test "the longest history is shared among the processes, with marks or without" {
   (count, most) = each((1, 2_000_000), (2, 1_000_000), (3, 666_666), (100, 20_000))
-  process = each(arm_with_marks([]), arm_with_marks(["pedal"]))
-  plan = plan_of(List.filled_by(count, n => process.replace("arm", "joint_{n}")))
-    .replace(`"hold_ms"`, `"history":N,"hold_ms"`)
-  expect refusal(plan.replace("N", "{most}")) == "accepted"
-  expect refusal(plan.replace("N", "{each(most + 1, Int.max_value())}"))
+  marks: List<Text> = each([], ["pedal"])
+  plan = plan_of(List.filled_by(count, n => process("joint_{n}", "a", round_trip, marks: marks)))
+  expect refusal(Draft { ..plan, history: most }) == "accepted"
+  expect refusal(Draft { ..plan, history: each(most + 1, Int.max_value()) })
     .starts_with("history can be at most {most} ")
 }
 
 test "a damaged plan is read or refused, without a panic" (position: u16, new_byte: u8?) {
-  var source = plan_of([arm([step("a", "b"), step("b", "a")])]).into_bytes()
+  var source = arm_plan(round_trip).file().into_bytes()
   index = Int(position) % source.size
   if new_byte is some(byte) { source[index] = byte } else { source.truncate(index) }
   _ = parse(source) catch InvalidPlan(_) { return }
