@@ -1,6 +1,5 @@
 // Plans as an engineer would write them, for the tests that read a plan's file. A draft may have
-// mistakes. It spells out the file's fields itself, so that a slip in plans.stet can't hide in
-// both.
+// mistakes. It spells out the fields itself, so that it can't share a slip with plans.stet.
 import json { Json }
 
 // A field that's none is left out of the file.

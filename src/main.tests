@@ -1,19 +1,18 @@
 // These tests run the real main on a simulated machine.
 import json
 import net
-import sim
-import sockets
 import tasks
 import time
 import server/scenarios {
-  CommandResult, HostProcess, power_loss, run_command, set_disk_fault, start_command, wait,
-  write_file,
+  CommandResult, power_loss, run_command, set_disk_fault, start_command, wait, write_file,
 }
 import ./monitors { Signal }
+import ./scenes/helpers/benches {
+  Bench, demo_plan, on_bench, pause, refused, reset, run_arguments, saved_cause, saved_messages,
+  saved_records, start_arm, start_permitted, start_pump, start_watchdog, status,
+}
 
-with scenarios
-
-const demo_plan: [u8] = embed "../demo/plan.json"
+with scenarios, main
 
 const heartbeat_plan = `
   {"pulse_ms": 20, "hold_ms": 500, "processes": [{"name": "pump", "start": "tick",
@@ -23,159 +22,6 @@ const heartbeat_plan = `
 // Adds a setting such as `"history": 3` to a plan.
 fn with_setting(plan: [u8], setting: Str) -> List<u8> {
   plan.replace(`"hold_ms"`, "{setting}, \"hold_ms\"")
-}
-
-const run_arguments = "run plan.json --listen 127.0.0.1:7400 --robot 127.0.0.1:7401 --folder bench"
-
-// The test's ends of the watchdog's sockets.
-type Bench { to_watchdog: net.Socket, robot: net.Socket }
-
-// A simulated socket never counts its drops, so the tests set that count. With none, the system
-// doesn't report one.
-type DropCount { count: Int? = 0 }
-shared port Drops = DropCount { get, set }
-with Drops = DropCount {}
-
-fn DropCount.get(self) -> Int? { @count }
-fn DropCount.set(edit self, count: Int?) { @count = count }
-
-type CountingSockets {}
-
-CountingSockets is Datagrams {
-  forward open, set_option, bind, connect, listen, accept, local_address, accept_sender
-  forward set_permissions, join_multicast, leave_multicast, send, send_path, receive, reply_from
-  forward receive_local
-
-  fn get_option(self, socket: net.Socket, what: sockets.SocketOption) -> Datagrams.get_option {
-    if what is not :dropped { return Datagrams.get_option(socket, what) }
-    if Drops.get() is some(count) { :ok(:number(count)) } else { :failed(:absent) }
-  }
-}
-
-// A sender that's faster than the watchdog. Whenever the socket runs dry, it has sent another
-// "pump tick", until none are left.
-type Flooder { left: Int = 0, address: net.Peer? = none }
-shared port Flood = Flooder { start, is_on, note_address, next }
-with Flood = Flooder {}
-
-fn Flooder.start(edit self, datagrams: Int) { @left = datagrams }
-fn Flooder.is_on(self) -> Bool { @left > 0 }
-fn Flooder.note_address(edit self, address: net.Peer) { @address = address }
-
-fn Flooder.next(edit self) -> net.Peer? {
-  if @left == 0 { return none }
-  @left -= 1
-  @address
-}
-
-// A write to the robot waits until this time, as if the socket had no room.
-type Blockage { until: MonotonicTime = MonotonicTime.distant_past() }
-shared port Jam = Blockage { start, time_left }
-with Jam = Blockage {}
-
-fn Blockage.start(edit self, length: Duration) { @until = Clock.monotonic() + length }
-fn Blockage.time_left(self) -> Duration { @until - Clock.monotonic() }
-
-type BusySockets {}
-
-BusySockets is Udp {
-  forward listen, connect, connect_public, write_all, send, send_public, receive, reply, reply_all
-  forward close
-
-  fn write(self, socket: net.Socket, bytes: [u8]) -> Udp.write {
-    if Jam.time_left() > 0s and tasks.sleep(Jam.time_left()) is not :woke { return :refused }
-    Udp.write(socket, bytes)
-  }
-
-  fn receive_now(self, socket: net.Socket, edit into: List<u8>, max_bytes: Int) -> Udp.receive_now {
-    outcome = Udp.receive_now(socket, edit into, max_bytes)
-    if outcome is :ok(_, sender) { Flood.note_address(sender) }
-    if outcome is not :empty { return outcome }
-    sender = Flood.next() else return :empty
-    into.extend("pump tick")
-    :ok(into.size, sender)
-  }
-}
-
-fn main_on_bench() -> u8 {
-  with Datagrams = CountingSockets {}, Udp = BusySockets {} { main() }
-}
-
-fn on_bench(scene: fn()) {
-  sim.set_max_delay(0ms)
-  scenarios.run(main_on_bench, autostart: false, files: [("plan.json", demo_plan)], scene)
-}
-
-fn Bench.new() -> Bench {
-  :ok(to_watchdog) = take Udp.connect("127.0.0.1", 7400) else panic("no socket")
-  :ok(robot) = take Udp.listen("127.0.0.1", 7401) else panic("no socket")
-  Bench { to_watchdog, robot }
-}
-
-fn Bench.send(self, message: Str) { _ = Udp.write(@to_watchdog, message) }
-
-// Returns the datagrams that the robot has been sent since the last call.
-fn Bench.pulses(self) -> List<Text> {
-  var pulses = List<Text>(), datagram = List<u8>()
-  while Udp.receive_now(@robot, edit datagram, 100) is :ok(_, _) {
-    pulses.push(datagram.utf8_lossy())
-    datagram.clear()
-  }
-
-  pulses
-}
-
-fn start_watchdog() -> HostProcess {
-  watchdog = start_command(run_arguments)
-  wait(10ms)
-  watchdog
-}
-
-fn pause(watchdog: HostProcess, length: Duration) {
-  watchdog.signal(:stop)
-  wait(length)
-  watchdog.signal(:cont)
-}
-
-// Like `pulses`, but gives just the signals, each once for as long as it lasted.
-fn Bench.signals(self) -> Text {
-  var signals = @pulses().map(pulse => copy pulse.cut(' ').0)
-  signals.dedup()
-  signals.join(" ")
-}
-
-// Plays a process, which sends these checkpoints in turn with a gap after each.
-fn Bench.play(self, process: Str, checkpoints: [Str], gap: Duration, cycles: Int) {
-  for _ in 0..cycles {
-    for checkpoint in checkpoints {
-      @send("{process} {checkpoint}")
-      wait(gap)
-    }
-  }
-}
-
-// Plays both processes at once for 300 ms. Afterward, the arm is due at `sense` within 250 ms.
-fn Bench.behave(self) {
-  _ = tasks.all(
-    () => @play("arm", ["sense", "plan", "move"], 50ms, 2),
-    () => @play("vision", ["grab", "track"], 75ms, 2),
-  )
-}
-
-fn status() -> Text { run_command("status --folder bench").stdout }
-fn reset() -> CommandResult { run_command("reset --folder bench") }
-
-fn refused(reason: Str) -> CommandResult {
-  CommandResult { exit_code: 1, stderr: "watchdog: refused: {reason}\n" }
-}
-
-fn start_permitted(bench: Bench) -> HostProcess {
-  watchdog = start_watchdog()
-  expect reset()
-    == CommandResult { stdout: "standby: waiting for a clean cycle from arm, vision\n" }
-  bench.behave()
-  expect bench.signals() == "stop standby permit"
-  watchdog
 }
 
 test "check lists a plan's processes, or says what's wrong" {
@@ -338,15 +184,6 @@ test "no permit is sent when an illegal checkpoint is queued or lost behind lega
 // Returns a heartbeat plan with this `max_backlog`.
 fn plan_with_backlog(max_backlog: Int) -> Text {
   heartbeat_plan.replace(`"hold_ms"`, "\"max_backlog\": {max_backlog}, \"hold_ms\"")
-}
-
-fn start_pump(bench: Bench) -> HostProcess {
-  watchdog = start_watchdog()
-  expect reset().exit_code == 0
-  for _ in 0..2 { bench.send("pump tick") }
-  wait(1ms)
-  expect bench.signals() == "stop standby permit"
-  watchdog
 }
 
 test "the plan's max_backlog is how many checkpoints in a row it takes to fall behind" {
@@ -569,14 +406,6 @@ test "a permit that's stuck in a write is given up, so it doesn't go out long af
     wait(100ms)
     expect bench.signals() == "hold"
   })
-}
-
-// Closes the robot's socket for a time, and binds it again.
-fn Bench.unplug_robot(edit self, length: Duration) {
-  Udp.close(@robot)
-  wait(length)
-  :ok(robot) = take Udp.listen("127.0.0.1", 7401) else panic("no socket")
-  @robot = robot
 }
 
 test "a robot that has missed a pulse gets its hold at once, or its stop at a shutdown" {
@@ -830,17 +659,6 @@ fn retry_plan(on_retry: Str = "", on_arm: Str = "") -> Text {
     .replace(" ON_RETRY", on_retry)
     .replace(" ON_ARM", on_arm)
 }
-
-// Earns the permit. The arm was last at `sense`, 20 ms ago.
-fn start_arm(bench: Bench, plan: Str) {
-  write_file("plan.json", plan)
-  _ = start_watchdog()
-  expect reset().exit_code == 0
-  bench.play("arm", ["sense", "plan", "move", "sense"], 20ms, 1)
-  expect bench.signals() == "stop standby permit"
-}
-
-fn saved_cause() -> Text { json.parse(saved_records()[0]).at("cause").json() }
 
 test "a turn too many holds and stops the robot, and is saved" {
   on_bench(() => {
@@ -1109,13 +927,6 @@ test "neither check nor run accepts too long a history, which is a plan's last m
   })
 }
 
-// Returns what the first record has in `recent`, in the form that it was sent.
-fn saved_messages() -> List<Text> {
-  json.parse(saved_records()[0]).at("recent").items().map(entry => {
-    "{entry.at("process").text()} {entry.at("checkpoint").text()}"
-  })
-}
-
 test "marks keep the permit, excuse no skipped checkpoint, and are saved among the checkpoints" {
   on_bench(() => {
     bench = Bench.new()
@@ -1231,12 +1042,6 @@ test "a folder has one watchdog, and an operator is told if it has none" {
     expect run_command(run_arguments)
       == CommandResult { exit_code: 2, stderr: "watchdog: another watchdog is using bench\n" }
   })
-}
-
-// Returns the text of each saved record, oldest first.
-fn saved_records() -> List<Text> {
-  names = io.list_names("bench").filter(name => name.ends_with(".json"))
-  names.map(name => io.read_text("bench/{name}"))
 }
 
 test "each violation gets one record, which ends at its first cause and outlasts a power cut" {
