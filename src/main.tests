@@ -8,9 +8,10 @@ import server/scenarios {
 }
 import ./monitors { Signal }
 import ./scenes/helpers/benches {
-  Bench, demo_plan, on_bench, pause, refused, reset, run_arguments, saved_cause, saved_messages,
-  saved_records, start_arm, start_permitted, start_pump, start_watchdog, status,
+  Bench, on_bench, pause, refused, reset, run_arguments, saved_cause, saved_messages, saved_records,
+  start_arm, start_permitted, start_pump, start_watchdog, status,
 }
+import ./scenes/helpers/samples { demo_file }
 
 with scenarios, main
 
@@ -22,37 +23,6 @@ const heartbeat_plan = `
 // Adds a setting such as `"history": 3` to a plan.
 fn with_setting(plan: [u8], setting: Str) -> List<u8> {
   plan.replace(`"hold_ms"`, "{setting}, \"hold_ms\"")
-}
-
-test "check lists a plan's processes, or says what's wrong" {
-  on_bench(() => {
-    expect run_command("check plan.json")
-      == CommandResult { stdout: "arm: 6 steps, 1 span\nvision: 2 steps\n" }
-    expect run_command("check x")
-      == CommandResult { exit_code: 2, stderr: "watchdog: x: no such file or folder\n" }
-
-    write_file("bad.json", demo_plan.replace(`"to": "move"`, `"to": "mvoe"`))
-    expect run_command("check bad.json")
-      == CommandResult { exit_code: 2, stderr: "watchdog: bad.json: arm: no step leaves mvoe\n" }
-  })
-}
-
-test "neither check nor run accepts a plan with a dead end" {
-  on_bench(() => {
-    write_file(
-      "plan.json",
-      `
-        {"pulse_ms": 20, "hold_ms": 500, "processes": [{"name": "arm", "start": "sense", "steps": [
-          {"from": "sense", "to": "move", "min_ms": 10, "max_ms": 300},
-          {"from": "move", "to": "sense", "min_ms": 10, "max_ms": 300},
-          {"from": "move", "to": "retry", "min_ms": 10, "max_ms": 300},
-          {"from": "retry", "to": "retry", "min_ms": 10, "max_ms": 300}]}]}
-        `,
-    )
-    stderr = "watchdog: plan.json: arm: no path leads from retry back to sense\n"
-    expect run_command(each("check plan.json", run_arguments))
-      == CommandResult { exit_code: 2, stderr }
-  })
 }
 
 test "the robot is told to stop at every pulse, and once more at a shutdown" {
@@ -146,7 +116,7 @@ test "a violation holds and stops the robot, until a reset and a clean cycle fro
 
 test "silence holds the robot at the deadline, and stops it after the hold time, between pulses" {
   on_bench(() => {
-    write_file("plan.json", demo_plan.replace(`"pulse_ms": 20`, `"pulse_ms": 60000`))
+    write_file("plan.json", demo_file.replace(`"pulse_ms": 20`, `"pulse_ms": 60000`))
     bench = Bench.new()
     _ = start_permitted(bench)
     for (time, signals) in [(249ms, ""), (3ms, "hold"), (497ms, ""), (3ms, "stop")] {
@@ -574,7 +544,7 @@ test "a reset whose command was canceled or killed gives no permit, and the next
 test "wherever the watchdog is held up, a reset takes effect while its command waits, or never" {
   (head_start, length) = (100us * each(0..15), each(4900ms, 5100ms, 1h))
   on_bench(() => {
-    write_file("plan.json", with_setting(demo_plan, `"max_lag_ms": 7200000`))
+    write_file("plan.json", with_setting(demo_file, `"max_lag_ms": 7200000`))
     bench = Bench.new()
     watchdog = start_watchdog()
     operator = start_command("reset --folder bench")
@@ -622,7 +592,7 @@ test "wherever the watchdog is held up, of two resets only one that's still wait
 
 test "a reset runs out between pulses with no checkpoint at all, and each has its own time" {
   on_bench(() => {
-    plan = demo_plan.replace(`"pulse_ms": 20`, `"pulse_ms": 60000`)
+    plan = demo_file.replace(`"pulse_ms": 20`, `"pulse_ms": 60000`)
     write_file("plan.json", with_setting(plan, `"max_standby_ms": 1500.5, "max_lag_ms": 60000`))
     bench = Bench.new()
     _ = start_watchdog()
@@ -716,216 +686,7 @@ test "a span that closes too early holds and stops the robot, and is saved" {
   })
 }
 
-test "neither check nor run accepts a mistake in a span or in max_turns" {
-  sense_to_move = `{"from": "sense", "to": "move", "min_ms": 0, "max_ms": `
-  with_spans = retry_plan(on_arm: ", \"spans\": [{sense_to_move}REST\}]")
-  with_skip = with_spans.replace(
-    `"steps": [`,
-    `"steps": [{"from": "sense", "to": "skip", "min_ms": 1, "max_ms": 40},`
-      + `{"from": "skip", "to": "move", "min_ms": 1, "max_ms": 40},`,
-  )
-  (plan, reason) = each(
-    (retry_plan(on_retry: `, "max_turns": 0`), "must be above 0"),
-    (with_spans.replace("REST", `60, "unless": ["idle"]`), "names idle"),
-    (
-      with_spans.replace("REST", "60\}, {sense_to_move}" + `90, "unless": ["retry"]`),
-      "is listed twice",
-    ),
-    (with_spans.replace("REST", `60, "unless": ["plan"]`), "no path"),
-    (with_skip.replace("REST", `19.5, "unless": ["skip"]`), "takes at least 20ms"),
-  )
-  on_bench(() => {
-    write_file("plan.json", plan)
-    result = run_command(each("check plan.json", run_arguments))
-    expect result.exit_code == 2 and result.stdout == "" and result.stderr.contains(reason)
-  })
-}
-
-// Returns a plan in which `vision` follows the arm. This is added to that process.
-fn with_vision(plan: Str, on_vision: Str = "") -> Text {
-  vision = `
-    {"name": "vision", "start": "grab", "steps": [
-      {"from": "grab", "to": "track", "min_ms": 20, "max_ms": 500},
-      {"from": "track", "to": "grab", "min_ms": 20, "max_ms": 500}] ON_VISION}
-    `
-  "{plan.trim_suffix("]\}")}, {vision.replace(" ON_VISION", on_vision)}]\}"
-}
-
-test "check counts the spans, and warns of a loop that has no limit" {
-  two_spans = `
-    , "spans": [{"from": "sense", "to": "sense", "min_ms": 30, "max_ms": 200},
-      {"from": "sense", "to": "move", "min_ms": 0, "max_ms": 20, "unless": ["sense"]}]
-    `
-  one_span = `, "spans": [{"from": "grab", "to": "grab", "min_ms": 40.5, "max_ms": 600}]`
-  three_loops = `
-    {"pulse_ms": 20, "hold_ms": 500, "processes": [{"name": "arm", "start": "sense", "steps": [
-      {"from": "boot", "to": "boot", "min_ms": 10, "max_ms": 40},
-      {"from": "boot", "to": "sense", "min_ms": 10, "max_ms": 40},
-      {"from": "sense", "to": "plan", "min_ms": 10, "max_ms": 40},
-      {"from": "plan", "to": "retry", "min_ms": 10, "max_ms": 40, "max_turns": 3},
-      {"from": "retry", "to": "plan", "min_ms": 10, "max_ms": 40},
-      {"from": "plan", "to": "move", "min_ms": 10, "max_ms": 40},
-      {"from": "wait", "to": "move", "min_ms": 10, "max_ms": 40},
-      {"from": "move", "to": "wait", "min_ms": 10, "max_ms": 40},
-      {"from": "move", "to": "sense", "min_ms": 10, "max_ms": 40}],
-      "spans": [{"from": "sense", "to": "sense", "min_ms": 0, "max_ms": 500, "unless": ["wait"]}]}]}
-    `
-  self_loop = `
-    {"pulse_ms": 20, "hold_ms": 500, "processes": [{"name": "arm", "start": "sense", "steps": [
-      {"from": "boot", "to": "sense", "min_ms": 10, "max_ms": 300},
-      {"from": "sense", "to": "move", "min_ms": 10, "max_ms": 300},
-      {"from": "move", "to": "retry", "min_ms": 10, "max_ms": 300},
-      {"from": "retry", "to": "retry", "min_ms": 10, "max_ms": 300},
-      {"from": "retry", "to": "sense", "min_ms": 10, "max_ms": 300}]}]}
-    `
-  (plan, stdout): (Text, Text) = each(
-    (
-      with_vision(retry_plan(on_arm: two_spans), one_span),
-      "arm: 5 steps, 2 spans\nvision: 2 steps, 1 span\n",
-    ),
-    (
-      with_vision(three_loops),
-      "arm: 9 steps, 1 span\narm: no limit on the turns at wait\nvision: 2 steps\n",
-    ),
-    (retry_plan(`, "max_turns": 1`, `, "spans": []`), "arm: 5 steps\n"),
-    (self_loop, "arm: 5 steps\narm: no limit on the turns at retry\n"),
-  )
-  on_bench(() => {
-    write_file("plan.json", plan)
-    expect run_command("check plan.json") == CommandResult { stdout }
-  })
-}
-
 const two_marks = `, "marks": ["log_flush", "pedal"]`
-
-// Like `retry_plan`, but with no loop.
-fn three_step_plan(on_arm: Str) -> Text {
-  `
-    {"pulse_ms": 20, "hold_ms": 500, "processes": [{"name": "arm", "start": "sense", "steps": [
-      {"from": "sense", "to": "plan", "min_ms": 10, "max_ms": 40},
-      {"from": "plan", "to": "move", "min_ms": 10, "max_ms": 40},
-      {"from": "move", "to": "sense", "min_ms": 10, "max_ms": 40}] ON_ARM}]}
-    `.replace(" ON_ARM", on_arm)
-}
-
-test "check counts the marks last, and they make no difference to its warning" {
-  one_span = `, "spans": [{"from": "sense", "to": "sense", "min_ms": 30, "max_ms": 200}]`
-  one_mark = `, "marks": ["pedal"]`
-  (plan, stdout): (Text, Text) = each(
-    (
-      with_vision(retry_plan(on_arm: one_span + two_marks), `, "marks": []`),
-      "arm: 5 steps, 1 span, 2 marks\nvision: 2 steps\n",
-    ),
-    (
-      with_vision(three_step_plan(one_mark), `, "marks": ["pedal", "move"]`),
-      "arm: 3 steps, 1 mark\nvision: 2 steps, 2 marks\n",
-    ),
-    (retry_plan(on_arm: one_mark), "arm: 5 steps, 1 mark\narm: no limit on the turns at plan\n"),
-  )
-  on_bench(() => {
-    write_file("plan.json", plan)
-    expect run_command("check plan.json") == CommandResult { stdout }
-  })
-}
-
-test "neither check nor run accepts a mistake in a mark, or a span that names one" {
-  to_move = `, "spans": [{"from": "sense", "to": "move", "min_ms": 0, "max_ms": `
-  (on_arm, reason): (Text, Str) = each(
-    (`, "marks": ["sense"]`, "the mark sense is also a checkpoint"),
-    (`, "marks": ["pedal", "move", "pedal"]`, "the mark move is also a checkpoint"),
-    (`, "marks": ["pedal", "pedal", "move"]`, "the mark pedal is listed twice"),
-    (
-      to_move + `15}], "marks": ["move"]`,
-      "the span from sense to move takes at least 20ms, over its longest time of 15ms",
-    ),
-    (
-      to_move + `80, "unless": ["pedal"]}], "marks": ["pedal"]`,
-      "the span from sense to move names pedal, which isn't one of its checkpoints",
-    ),
-  )
-  on_bench(() => {
-    write_file("plan.json", three_step_plan(on_arm))
-    expect run_command(each("check plan.json", run_arguments))
-      == CommandResult { exit_code: 2, stderr: "watchdog: plan.json: arm: {reason}\n" }
-  })
-}
-
-// Returns a process that starts where its first step does. Each is "FROM TO" or "FROM TO
-// MAX_TURNS".
-fn process_of(name: Str, steps: [Str], on_process: Str = "") -> Text {
-  written = steps.map(step => {
-    words = step.words().list()
-    turns = if words.get(2) is some(limit) { ", \"max_turns\": {limit}" } else { "" }
-    "\{\"from\": \"{words[0]}\", \"to\": \"{words[1]}\", \"min_ms\": 10, \"max_ms\": 40{turns}\}"
-  })
-
-  start = steps[0].cut(' ').0
-  "\{\"name\": \"{name}\", \"start\": \"{start}\", \"steps\": [{written.join(", ")}]{on_process}\}"
-}
-
-fn plan_of(processes: [Text]) -> Text {
-  "\{\"pulse_ms\": 20, \"hold_ms\": 500, \"processes\": [{processes.join(", ")}]\}"
-}
-
-test "neither check nor run accepts max_turns on a step that leaves or reaches the start" {
-  first_limited: [Str] = ["sense plan 1", "plan move", "move sense"]
-  parking: [Str] = [
-    "sense plan", "plan retry 3", "retry plan", "plan park", "park sense 2", "plan move",
-    "move sense 2",
-  ]
-  (process, reason) = each(
-    (
-      process_of("arm", first_limited),
-      "arm: max_turns has no effect on the step from sense to plan",
-    ),
-    (process_of("arm", parking), "arm: max_turns has no effect on the step from park to sense"),
-    (
-      process_of("heart", ["beat beat 3"]),
-      "heart: max_turns has no effect on the step from beat to beat",
-    ),
-    (
-      process_of("arm", first_limited, `, "marks": ["pedal", "pedal"]`),
-      "arm: the mark pedal is listed twice",
-    ),
-  )
-  on_bench(() => {
-    write_file("plan.json", plan_of([process]))
-    result = run_command(each("check plan.json", run_arguments))
-    expect result.exit_code == 2 and result.stdout == "" and result.stderr.contains(reason)
-  })
-}
-
-test "max_turns may be on a step to another process's start" {
-  arm = process_of("arm", ["sense plan", "plan move", "move sense", "plan grab 3", "grab plan"])
-  on_bench(() => {
-    write_file("plan.json", with_vision(plan_of([arm])))
-    expect run_command("check plan.json")
-      == CommandResult { stdout: "arm: 5 steps\nvision: 2 steps\n" }
-  })
-}
-
-test "neither check nor run accepts too long a history, which is a plan's last mistake" {
-  arm_steps: [Str] = ["sense plan", "plan move", "move sense"]
-  (arm, vision) = (process_of("arm", arm_steps), process_of("vision", ["grab track", "track grab"]))
-  (history, processes, reason): (Int, List<Text>, Str) = each(
-    (666_667, [arm, vision, process_of("heart", ["beat beat"])], "history can be at most 666666 "),
-    (
-      1_000_001,
-      [arm, process_of("vision", ["grab track", "track grab 5"])],
-      "max_turns has no effect",
-    ),
-  )
-  on_bench(() => {
-    write_file("plan.json", with_setting(plan_of(processes), "\"history\": {history}"))
-    result = run_command(each("check plan.json", run_arguments))
-    expect result.exit_code == 2 and result.stdout == "" and result.stderr.contains(reason)
-
-    with_mark = plan_of([process_of("arm", arm_steps, `, "marks": ["pedal"]`), vision])
-    write_file("plan.json", with_setting(with_mark, `"history": 1000000`))
-    expect run_command("check plan.json")
-      == CommandResult { stdout: "arm: 3 steps, 1 mark\nvision: 2 steps\n" }
-  })
-}
 
 test "marks keep the permit, excuse no skipped checkpoint, and are saved among the checkpoints" {
   on_bench(() => {
@@ -983,7 +744,7 @@ test "the demo's plan catches a stuck loop by its turns, or by its cycle if it's
 
 test "processes may send their marks at once, from the reset on, but not each other's" {
   on_bench(() => {
-    plan = demo_plan
+    plan = demo_file
       .replace(`"start": "sense"`, `"start": "sense"` + two_marks)
       .replace(`"start": "grab"`, `"start": "grab", "marks": ["pedal", "move"]`)
     write_file("plan.json", plan)

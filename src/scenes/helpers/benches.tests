@@ -6,20 +6,23 @@ import net
 import sim
 import tasks
 import server/scenarios { CommandResult, HostProcess, run_command, start_command, wait, write_file }
+import /src/drafts { Draft }
 import /src/main { main_on_bench }
-
-pub const demo_plan: [u8] = embed "../../../demo/plan.json"
+import ./samples { demo_file }
 
 pub const run_arguments =
   "run plan.json --listen 127.0.0.1:7400 --robot 127.0.0.1:7401 --folder bench"
 
-// The test's ends of the watchdog's sockets.
-pub type Bench { to_watchdog: net.Socket, robot: net.Socket }
-
+// The machine has the demo's plan, until the scene writes another.
 pub fn on_bench(scene: fn()) {
   sim.set_max_delay(0ms)
-  scenarios.run(main_on_bench, autostart: false, files: [("plan.json", demo_plan)], scene)
+  scenarios.run(main_on_bench, autostart: false, files: [("plan.json", demo_file)], scene)
 }
+
+pub fn write_plan(plan: Draft) { write_file("plan.json", plan.file()) }
+
+// The test's ends of the watchdog's sockets.
+pub type Bench { to_watchdog: net.Socket, robot: net.Socket }
 
 pub fn Bench.new() -> Bench {
   :ok(to_watchdog) = take Udp.connect("127.0.0.1", 7400) else panic("no socket")
