@@ -4,26 +4,17 @@ import net
 import tasks
 import time
 import server/scenarios {
-  CommandResult, power_loss, run_command, set_disk_fault, start_command, wait, write_file,
+  CommandResult, power_loss, run_command, set_disk_fault, start_command, wait,
 }
+import ./drafts { Draft, plan_of, process, span, step }
 import ./monitors { Signal }
 import ./scenes/helpers/benches {
   Bench, on_bench, pause, refused, reset, run_arguments, saved_cause, saved_messages, saved_records,
-  start_arm, start_permitted, start_pump, start_watchdog, status,
+  start_arm, start_permitted, start_pump, start_watchdog, status, write_plan,
 }
-import ./scenes/helpers/samples { demo_file }
+import ./scenes/helpers/samples { demo_plan, pump_plan, retrying_arm }
 
 with scenarios, main
-
-const heartbeat_plan = `
-  {"pulse_ms": 20, "hold_ms": 500, "processes": [{"name": "pump", "start": "tick",
-    "steps": [{"from": "tick", "to": "tick", "min_ms": 0, "max_ms": 900}]}]}
-  `
-
-// Adds a setting such as `"history": 3` to a plan.
-fn with_setting(plan: [u8], setting: Str) -> List<u8> {
-  plan.replace(`"hold_ms"`, "{setting}, \"hold_ms\"")
-}
 
 test "the robot is told to stop at every pulse, and once more at a shutdown" {
   on_bench(() => {
@@ -42,7 +33,7 @@ test "the robot is told to stop at every pulse, and once more at a shutdown" {
 test "every signal is repeated at the plan's interval, and the pulses are numbered in turn" {
   pulse_ms = each(7, 20)
   on_bench(() => {
-    write_file("plan.json", heartbeat_plan.replace(`"pulse_ms": 20`, "\"pulse_ms\": {pulse_ms}"))
+    write_plan(Draft { ..pump_plan(), pulse_ms: F64(pulse_ms) })
     bench = Bench.new()
     _ = start_watchdog()
     var count = 0
@@ -116,7 +107,7 @@ test "a violation holds and stops the robot, until a reset and a clean cycle fro
 
 test "silence holds the robot at the deadline, and stops it after the hold time, between pulses" {
   on_bench(() => {
-    write_file("plan.json", demo_file.replace(`"pulse_ms": 20`, `"pulse_ms": 60000`))
+    write_plan(Draft { ..demo_plan(), pulse_ms: 60_000 })
     bench = Bench.new()
     _ = start_permitted(bench)
     for (time, signals) in [(249ms, ""), (3ms, "hold"), (497ms, ""), (3ms, "stop")] {
@@ -136,7 +127,7 @@ test "no permit is sent when an illegal checkpoint is queued or lost behind lega
     (1000, "the watchdog fell 200 checkpoints behind"),
   )
   on_bench(() => {
-    write_file("plan.json", with_setting(heartbeat_plan, `"max_lag_ms": 1000`))
+    write_plan(Draft { ..pump_plan(), max_lag_ms: 1000 })
     bench = Bench.new()
     watchdog = start_watchdog()
     expect reset().exit_code == 0
@@ -151,15 +142,10 @@ test "no permit is sent when an illegal checkpoint is queued or lost behind lega
   })
 }
 
-// Returns a heartbeat plan with this `max_backlog`.
-fn plan_with_backlog(max_backlog: Int) -> Text {
-  heartbeat_plan.replace(`"hold_ms"`, "\"max_backlog\": {max_backlog}, \"hold_ms\"")
-}
-
 test "the plan's max_backlog is how many checkpoints in a row it takes to fall behind" {
   max_backlog = each(3, 199, 201, 5000)
   on_bench(() => {
-    write_file("plan.json", plan_with_backlog(max_backlog))
+    write_plan(Draft { ..pump_plan(), max_backlog })
     bench = Bench.new()
     _ = start_pump(bench)
     for (backlog, signal) in [(max_backlog - 1, "permit"), (max_backlog, "hold")] {
@@ -174,10 +160,7 @@ test "the plan's max_backlog is how many checkpoints in a row it takes to fall b
   })
 }
 
-const one_step_plan = `
-  {"pulse_ms": 20, "hold_ms": 500, "processes": [{"name": "arm", "start": "a",
-    "steps": [{"from": "a", "to": "a", "min_ms": 100, "max_ms": 300}]}]}
-  `
+const one_step_plan = plan_of([process("arm", "a", [step("a", "a", min_ms: 100, max_ms: 300)])])
 
 // Resets the watchdog, and sends "arm a" at each of these times after that. Meanwhile it's paused
 // from one time until another.
@@ -207,7 +190,7 @@ test "a held-up watchdog stops the robot and takes the blame, whatever it missed
     ([0ms, 200ms, 400ms, 600ms, 800ms], 390ms, 540ms),  // nothing wrong
   )
   on_bench(() => {
-    write_file("plan.json", one_step_plan)
+    write_plan(one_step_plan)
     bench = Bench.new()
     bench.play_with_pause(times, from, until)
     expect status().contains(": the watchdog was held up")
@@ -218,23 +201,23 @@ test "a held-up watchdog stops the robot and takes the blame, whatever it missed
 
 // This goes by when the checkpoints were really sent. All but one of the steps take 200 ms.
 test "wherever a pause falls, no step is misjudged by more than the longest lag" {
-  step = each(5ms, 49ms, 150ms, 250ms, 351ms, 400ms)
-  times = [0ms, 200ms, 200ms + step, 400ms + step, 600ms + step, 800ms + step]
+  took = each(5ms, 49ms, 150ms, 250ms, 351ms, 400ms)
+  times = [0ms, 200ms, 200ms + took, 400ms + took, 600ms + took, 800ms + took]
 
   // The pause catches either end of that step, or comes between checkpoints.
-  from = each(100ms, 200ms, 200ms + step) - each(1ms, 20ms)
+  from = each(100ms, 200ms, 200ms + took) - each(1ms, 20ms)
   length = each(24ms, 51ms, 150ms)
   on_bench(() => {
-    write_file("plan.json", one_step_plan)
+    write_plan(one_step_plan)
     bench = Bench.new()
     bench.play_with_pause(times, from, from + length)
     verdict = status()
     if verdict.starts_with("permit") {
-      expect 50ms <= step <= 350ms and length <= 50ms
+      expect 50ms <= took <= 350ms and length <= 50ms
     } else if verdict.contains(": the watchdog") {
       expect length >= 25ms
     } else {
-      expect verdict.contains(": arm") and not (150ms <= step <= 250ms)
+      expect verdict.contains(": arm") and not (150ms <= took <= 250ms)
     }
   })
 }
@@ -245,11 +228,8 @@ test "being idle isn't being held up, and nor is a pause of under half the limit
     each((2500us, 1ms, 3ms), (9ms, 4ms, 10ms), (50ms, 24ms, 51ms), (10s, 4999ms, 10_001ms))
   eighths = each(0..8)
   on_bench(() => {
-    slow_plan = heartbeat_plan.replace(": 20,", ": 3600000,").replace("900", "3600000")
-    write_file(
-      "plan.json",
-      with_setting(slow_plan, "\"max_lag_ms\": {F64(max_lag.micros()) / 1000.0}"),
-    )
+    max_lag_ms = F64(max_lag.micros()) / 1000.0
+    write_plan(Draft { ..pump_plan(max_ms: 3_600_000), pulse_ms: 3_600_000, max_lag_ms })
     bench = Bench.new()
     watchdog = start_pump(bench)
     wait(max_lag * 20 + max_lag * eighths / 8)
@@ -268,7 +248,7 @@ type Meanwhile = silence | legal | illegal | backlog | loss
 test "a hold-up takes the blame for all that came in it, and the hold counts from its end" {
   (meanwhile, length) = (each(Meanwhile.all), each(100ms, 1s))
   on_bench(() => {
-    write_file("plan.json", heartbeat_plan)
+    write_plan(pump_plan())
     bench = Bench.new()
     watchdog = start_pump(bench)
     watchdog.signal(:stop)
@@ -318,8 +298,7 @@ test "a hold-up only counts from a reset until a violation" {
 test "a flood that never lets up, or a write that's stuck, is a hold-up too" {
   is_flooded = each(true, false)
   on_bench(() => {
-    plan = plan_with_backlog(1_000_000_000).replace(`"pulse_ms": 20`, `"pulse_ms": 100`)
-    write_file("plan.json", with_setting(plan, `"max_lag_ms": 5`))
+    write_plan(Draft { ..pump_plan(), pulse_ms: 100, max_backlog: 1_000_000_000, max_lag_ms: 5 })
     bench = Bench.new()
     _ = start_pump(bench)
     if is_flooded { Flood.start(100_000) } else { Jam.start(150ms) }
@@ -332,7 +311,7 @@ test "any datagram is judged, whether it wakes the watchdog or is queued behind 
   datagram: Text = each("", " ", "\n", "\u{0}", "pump tick{" ".repeat(65_497)}x")
   is_queued = each(false, true)
   on_bench(() => {
-    write_file("plan.json", heartbeat_plan)
+    write_plan(pump_plan())
     bench = Bench.new()
     _ = start_pump(bench)
 
@@ -347,10 +326,7 @@ test "any datagram is judged, whether it wakes the watchdog or is queued behind 
 test "a flood delays neither the hold nor the stop, however large the backlog may be" {
   is_checkpoint_lost = each(false, true)
   on_bench(() => {
-    write_file(
-      "plan.json",
-      plan_with_backlog(1_000_000_000).replace(`"hold_ms": 500`, `"hold_ms": 2`),
-    )
+    write_plan(Draft { ..pump_plan(), hold_ms: 2, max_backlog: 1_000_000_000 })
     bench = Bench.new()
     _ = start_pump(bench)
 
@@ -364,7 +340,7 @@ test "a flood delays neither the hold nor the stop, however large the backlog ma
 
 test "a permit that's stuck in a write is given up, so it doesn't go out long after a violation" {
   on_bench(() => {
-    write_file("plan.json", heartbeat_plan)
+    write_plan(pump_plan())
     bench = Bench.new()
     _ = start_pump(bench)
 
@@ -381,8 +357,7 @@ test "a permit that's stuck in a write is given up, so it doesn't go out long af
 test "a robot that has missed a pulse gets its hold at once, or its stop at a shutdown" {
   is_shut_down = each(false, true)
   on_bench(() => {
-    plan = heartbeat_plan.replace(`"pulse_ms": 20`, `"pulse_ms": 1000`).replace("900", "60000")
-    write_file("plan.json", plan)
+    write_plan(Draft { ..pump_plan(max_ms: 60_000), pulse_ms: 1000 })
     var bench = Bench.new()
     watchdog = start_pump(bench)
     bench.unplug_robot(1100ms)
@@ -399,7 +374,7 @@ test "whatever a robot missed, it gets each change at once and each pulse once" 
   before_shutdown: Absence,
 ) {
   on_bench(() => {
-    write_file("plan.json", heartbeat_plan)
+    write_plan(pump_plan())
     var bench = Bench.new(), stop_time = Clock.monotonic()
     watchdog = start_watchdog()
     for i, signal in [Signal.standby, :permit, :hold, :stop] {
@@ -431,7 +406,7 @@ test "whatever a robot missed, it gets each change at once and each pulse once" 
 
 test "a reset is refused until the checkpoints from before it have been read" {
   on_bench(() => {
-    write_file("plan.json", heartbeat_plan)
+    write_plan(pump_plan())
     bench = Bench.new()
     _ = start_watchdog()
 
@@ -477,7 +452,7 @@ test "nothing is permitted unless dropped checkpoints can be counted" {
 
 test "neither time nor good behavior nor a datagram ends a stop" {
   on_bench(() => {
-    write_file("plan.json", heartbeat_plan.replace(`"pulse_ms": 20`, `"pulse_ms": 3600000`))
+    write_plan(Draft { ..pump_plan(), pulse_ms: 3_600_000 })
     bench = Bench.new()
     _ = start_pump(bench)
     bench.send("pump tock")
@@ -544,7 +519,7 @@ test "a reset whose command was canceled or killed gives no permit, and the next
 test "wherever the watchdog is held up, a reset takes effect while its command waits, or never" {
   (head_start, length) = (100us * each(0..15), each(4900ms, 5100ms, 1h))
   on_bench(() => {
-    write_file("plan.json", with_setting(demo_file, `"max_lag_ms": 7200000`))
+    write_plan(Draft { ..demo_plan(), max_lag_ms: 7_200_000 })
     bench = Bench.new()
     watchdog = start_watchdog()
     operator = start_command("reset --folder bench")
@@ -566,7 +541,7 @@ test "wherever the watchdog is held up, a reset takes effect while its command w
 test "wherever the watchdog is held up, of two resets only one that's still waiting takes effect" {
   (head_start, are_killed) = (100us * each(0..15), [each(true, false), each(true, false)])
   on_bench(() => {
-    write_file("plan.json", with_setting(heartbeat_plan, `"max_lag_ms": 60000`))
+    write_plan(Draft { ..pump_plan(), max_lag_ms: 60_000 })
     bench = Bench.new()
     watchdog = start_pump(bench)
     bench.send("pump tock")
@@ -592,8 +567,13 @@ test "wherever the watchdog is held up, of two resets only one that's still wait
 
 test "a reset runs out between pulses with no checkpoint at all, and each has its own time" {
   on_bench(() => {
-    plan = demo_file.replace(`"pulse_ms": 20`, `"pulse_ms": 60000`)
-    write_file("plan.json", with_setting(plan, `"max_standby_ms": 1500.5, "max_lag_ms": 60000`))
+    write_plan(Draft {
+      ..demo_plan(),
+      pulse_ms: 60_000,
+      max_lag_ms: 60_000,
+      max_standby_ms: 1500.5,
+    })
+
     bench = Bench.new()
     _ = start_watchdog()
     wait(10s)
@@ -616,24 +596,10 @@ test "a reset runs out between pulses with no checkpoint at all, and each has it
   })
 }
 
-// An arm that may go round `plan` and `retry`. These are added to that step and to the process.
-fn retry_plan(on_retry: Str = "", on_arm: Str = "") -> Text {
-  `
-    {"pulse_ms": 20, "hold_ms": 500, "processes": [{"name": "arm", "start": "sense", "steps": [
-      {"from": "sense", "to": "plan", "min_ms": 10, "max_ms": 40},
-      {"from": "plan", "to": "move", "min_ms": 10, "max_ms": 40},
-      {"from": "move", "to": "sense", "min_ms": 10, "max_ms": 40},
-      {"from": "plan", "to": "retry", "min_ms": 2, "max_ms": 40},
-      {"from": "retry", "to": "plan", "min_ms": 2, "max_ms": 40 ON_RETRY}] ON_ARM}]}
-    `
-    .replace(" ON_RETRY", on_retry)
-    .replace(" ON_ARM", on_arm)
-}
-
 test "a turn too many holds and stops the robot, and is saved" {
   on_bench(() => {
     bench = Bench.new()
-    start_arm(bench, retry_plan(on_retry: `, "max_turns": 3`))
+    start_arm(bench, plan_of([retrying_arm(max_turns: 3)]))
     bench.play("arm", ["plan", "retry"], 20ms, 4)
     expect bench.signals() == "permit"
     bench.play("arm", ["plan", "retry"], 20ms, 20)
@@ -645,14 +611,14 @@ test "a turn too many holds and stops the robot, and is saved" {
   })
 }
 
-const cycle_span = `, "spans": [{"from": "sense", "to": "sense", "min_ms": 50, "max_ms": 210}]`
+const cycle_span = span("sense", "sense", min_ms: 50, max_ms: 210)
 
 test "a span runs out between pulses, whether or not checkpoints keep coming" {
   (is_looping, last) = each((true, "retry"), (false, "plan"))
   on_bench(() => {
     bench = Bench.new()
-    plan = retry_plan(on_arm: cycle_span).replace(`"pulse_ms": 20`, `"pulse_ms": 60000`)
-    start_arm(bench, plan.replace(`"max_ms": 40`, `"max_ms": 400`))
+    arm = retrying_arm(spans: [cycle_span], max_ms: 400)
+    start_arm(bench, Draft { pulse_ms: 60_000, processes: [arm] })
     if is_looping {
       bench.play("arm", ["plan", "retry"], 18ms, 5)
     } else {
@@ -675,7 +641,7 @@ test "a span runs out between pulses, whether or not checkpoints keep coming" {
 test "a span that closes too early holds and stops the robot, and is saved" {
   on_bench(() => {
     bench = Bench.new()
-    start_arm(bench, retry_plan(on_arm: cycle_span))
+    start_arm(bench, plan_of([retrying_arm(spans: [cycle_span])]))
     bench.play("arm", ["plan", "move", "sense"], 12ms, 20)
     expect bench.signals().ends_with("hold stop")
 
@@ -686,12 +652,12 @@ test "a span that closes too early holds and stops the robot, and is saved" {
   })
 }
 
-const two_marks = `, "marks": ["log_flush", "pedal"]`
+const two_marks: List<Text> = ["log_flush", "pedal"]
 
 test "marks keep the permit, excuse no skipped checkpoint, and are saved among the checkpoints" {
   on_bench(() => {
     bench = Bench.new()
-    start_arm(bench, with_setting(retry_plan(on_arm: two_marks), `"history": 3`).utf8_lossy())
+    start_arm(bench, Draft { history: 3, processes: [retrying_arm(marks: two_marks)] })
     bench.play("arm", ["pedal", "plan", "pedal", "move", "log_flush", "sense"], 10ms, 2)
     bench.play("arm", ["pedal"], 0ms, 100)
     wait(1ms)
@@ -714,8 +680,8 @@ test "marks that keep coming put off neither a step's deadline nor a span's" {
   )
   on_bench(() => {
     bench = Bench.new()
-    plan = retry_plan(on_arm: cycle_span + two_marks).replace(": 40", ": {max_ms}")
-    start_arm(bench, plan)
+    cycle = span("sense", "sense", min_ms: 50, max_ms: 210)
+    start_arm(bench, plan_of([retrying_arm([cycle], two_marks, max_ms: F64(max_ms))]))
     bench.play("arm", ["pedal"], 4900us, gaps)
     expect bench.signals() == "permit"
     bench.play("arm", ["pedal"], 5ms, 200)
@@ -744,10 +710,10 @@ test "the demo's plan catches a stuck loop by its turns, or by its cycle if it's
 
 test "processes may send their marks at once, from the reset on, but not each other's" {
   on_bench(() => {
-    plan = demo_file
-      .replace(`"start": "sense"`, `"start": "sense"` + two_marks)
-      .replace(`"start": "grab"`, `"start": "grab", "marks": ["pedal", "move"]`)
-    write_file("plan.json", plan)
+    var plan = demo_plan()
+    plan.processes[0].marks = two_marks
+    plan.processes[1].marks = ["pedal", "move"]
+    write_plan(plan)
     bench = Bench.new()
     _ = start_watchdog()
     expect reset().exit_code == 0
@@ -828,9 +794,9 @@ test "each violation gets one record, which ends at its first cause and outlasts
 }
 
 test "a record has as many checkpoints as the plan's history, and the violation's own time" {
-  (setting, size) = each((`"hold_ms"`, 50), (`"history": 3, "hold_ms"`, 3))
+  (history, size): (Int?, Int) = each((none, 50), (3, 3))
   on_bench(() => {
-    write_file("plan.json", heartbeat_plan.replace(`"hold_ms"`, setting))
+    write_plan(Draft { ..pump_plan(), history })
     bench = Bench.new()
     _ = start_pump(bench)
     bench.play("pump", ["tick"], 10ms, 60)
@@ -974,7 +940,7 @@ type Ending = signaled | socket_failed
 test "whenever and however a run ends, the output has every signal that the robot was sent" {
   (message_count, ending) = (each(0..=3), each(Ending.all))
   on_bench(() => {
-    write_file("plan.json", heartbeat_plan)
+    write_plan(pump_plan())
     bench = Bench.new()
     watchdog = start_watchdog()
     expect reset().exit_code == 0

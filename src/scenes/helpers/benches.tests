@@ -116,8 +116,8 @@ pub fn start_pump(bench: Bench) -> HostProcess {
 }
 
 // Earns the permit. The arm was last at `sense`, 20 ms ago.
-pub fn start_arm(bench: Bench, plan: Str) {
-  write_file("plan.json", plan)
+pub fn start_arm(bench: Bench, plan: Draft) {
+  write_plan(plan)
   _ = start_watchdog()
   expect reset().exit_code == 0
   bench.play("arm", ["sense", "plan", "move", "sense"], 20ms, 1)
