@@ -22,6 +22,12 @@ fn permitted(plan: Plan = fixtures.plan()) -> Monitor {
   monitor
 }
 
+fn in_standby(limit: Duration) -> Monitor {
+  var monitor = Monitor.new(Plan { ..fixtures.plan(), max_standby: limit })
+  monitor.reset(at(100ms))
+  monitor
+}
+
 test "nothing is permitted or judged before the first reset" {
   var monitor = Monitor.new(fixtures.plan())
   monitor.hear_all([("pump tick", 0ms), ("pump tick", 2ms), ("noise", 3ms)])
@@ -108,12 +114,6 @@ test "cycles from before a reset don't count, and a violation in standby needs a
   monitor.hear_all([("pump tick", 13ms), ("arm plan", 15ms), ("arm sense", 16ms)])
   expect monitor.signal(at(16ms)) is :hold
   expect monitor.cause().starts_with("pump went from tick to tick in 0")
-}
-
-fn in_standby(limit: Duration) -> Monitor {
-  var monitor = Monitor.new(Plan { ..fixtures.plan(), max_standby: limit })
-  monitor.reset(at(100ms))
-  monitor
 }
 
 test "the limit on standby is inclusive, and ends once the permit is earned" {
@@ -343,16 +343,6 @@ fn blaming(process: Process, rule: Str) -> Text {
   "\{\"rule\":\"{rule}\",\"process\":\"{process.name}\""
 }
 
-test "the signal, the blame and the next deadline match the model" (actions: List<(Gap, Action)>) {
-  plan = Plan { ..fixtures.plan(), max_lag: each(24h, 8ms), max_standby: each(none, 9ms) }
-  compare_with_model(plan, actions)
-}
-
-test "so do they when the arm has a loop with a limit" (actions: List<(Gap, Action)>) {
-  processes = [fixtures.retrying_arm(max_turns: each(1, 2)), fixtures.pump()]
-  compare_with_model(Plan { ..fixtures.plan(), processes }, actions)
-}
-
 data DrawnSpan { from: Checkpoint, to: Checkpoint, unless: Checkpoint?, least: Gap, spare: Gap }
 
 // The limits let the arm through the cycle that every comparison begins with.
@@ -365,24 +355,6 @@ fn DrawnSpan.span(self) -> Span {
     longest: max(shortest, 4ms) + 2ms * @spare,
     unless: if @unless is some(other) and other != @to { [other.name] } else { [] },
   }
-}
-
-test "and with any spans" (drawn: [DrawnSpan; 3], spare: Gap, actions: List<(Gap, Action)>) {
-  arm = Process { ..fixtures.retrying_arm(max_turns: 2), spans: drawn.map(span => span.span()) }
-  pump = Process { ..fixtures.pump(), spans: [span("tick", "tick", 2ms, 14ms + 1ms * spare)] }
-  plan = Plan { ..fixtures.plan(), max_standby: each(none, 9ms), processes: [arm, pump] }
-  compare_with_model(plan, actions)
-}
-
-// Where there's no action, the arm sends a mark. Its checkpoint `move` is one of the pump's marks.
-test "and with marks" (drawn: [DrawnSpan; 2], actions: List<(Gap, Action?)>) {
-  spans = drawn.map(span => span.span())
-  arm = Process { ..fixtures.retrying_arm(max_turns: 2), spans, marks: ["pedal", "dance"] }
-  processes = [arm, Process { ..fixtures.pump(), marks: ["move"] }]
-  compare_with_model(
-    Plan { ..fixtures.plan(), max_lag: each(24h, 8ms), max_standby: each(none, 9ms), processes },
-    actions.map(((gap, action)) => (gap, action else :arm_sends(:dance))),
-  )
 }
 
 fn compare_with_model(plan: Plan, actions: [(Gap, Action)]) {
@@ -445,4 +417,41 @@ fn compare_with_model(plan: Plan, actions: [(Gap, Action)]) {
       expect monitor.next_change(at(time)) == deadlines.min().map(due => at(due + 1us))
     }
   }
+}
+
+test "the signal, the blame and the next deadline match the model" (actions: List<(Gap, Action)>) {
+  plan = Plan { ..fixtures.plan(), max_lag: each(24h, 8ms), max_standby: each(none, 9ms) }
+  compare_with_model(plan, actions)
+}
+
+test "the signal, the blame and the next deadline match the model when the arm has a loop with a limit" (
+  actions: List<(Gap, Action)>,
+) {
+  processes = [fixtures.retrying_arm(max_turns: each(1, 2)), fixtures.pump()]
+  compare_with_model(Plan { ..fixtures.plan(), processes }, actions)
+}
+
+test "the signal, the blame and the next deadline match the model with any spans" (
+  drawn: [DrawnSpan; 3],
+  spare: Gap,
+  actions: List<(Gap, Action)>,
+) {
+  arm = Process { ..fixtures.retrying_arm(max_turns: 2), spans: drawn.map(span => span.span()) }
+  pump = Process { ..fixtures.pump(), spans: [span("tick", "tick", 2ms, 14ms + 1ms * spare)] }
+  plan = Plan { ..fixtures.plan(), max_standby: each(none, 9ms), processes: [arm, pump] }
+  compare_with_model(plan, actions)
+}
+
+// Where there's no action, the arm sends a mark. Its checkpoint `move` is one of the pump's marks.
+test "the signal, the blame and the next deadline match the model with marks" (
+  drawn: [DrawnSpan; 2],
+  actions: List<(Gap, Action?)>,
+) {
+  spans = drawn.map(span => span.span())
+  arm = Process { ..fixtures.retrying_arm(max_turns: 2), spans, marks: ["pedal", "dance"] }
+  processes = [arm, Process { ..fixtures.pump(), marks: ["move"] }]
+  compare_with_model(
+    Plan { ..fixtures.plan(), max_lag: each(24h, 8ms), max_standby: each(none, 9ms), processes },
+    actions.map(((gap, action)) => (gap, action else :arm_sends(:dance))),
+  )
 }
