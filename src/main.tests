@@ -18,7 +18,8 @@ test "a port that's taken is reported" {
 test "a folder has one watchdog, and an operator is told if it has none" {
   on_bench(() => {
     result = reset()
-    expect result.exit_code == 2 and result.stderr.contains("no answer from a watchdog in bench")
+    expect result.exit_code == 2 and result.stdout == ""
+    expect result.stderr.contains("no answer from a watchdog in bench")
     _ = start_watchdog()
     expect run_command(run_arguments)
       == CommandResult { exit_code: 2, stderr: "watchdog: another watchdog is using bench\n" }

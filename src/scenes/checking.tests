@@ -14,13 +14,15 @@ fn expect_listing(plan: Draft, stdout: Str) {
   })
 }
 
-fn expect_refusal(plan: Draft, reason: Str) {
+fn expect_refusal_of_file(file: Str, reason: Str) {
   on_bench(() => {
-    write_plan(plan)
+    write_file("plan.json", file)
     expect run_command(each("check plan.json", run_arguments))
       == CommandResult { exit_code: 2, stderr: "watchdog: plan.json: {reason}\n" }
   })
 }
+
+fn expect_refusal(plan: Draft, reason: Str) { expect_refusal_of_file(plan.file(), reason) }
 
 fn no_effect(name: Str, from: Str, to: Str, start: Str) -> Text {
   "{name}: max_turns has no effect on the step from {from} to {to}, as {start} is the start"
@@ -74,6 +76,10 @@ test "check counts the spans, and warns of a loop that has no limit" {
       [three_loops, vision()],
       "arm: 9 steps, 1 span\narm: no limit on the turns at wait\nvision: 2 steps\n",
     ),
+    (
+      [retrying_arm([span("sense", "move", 0, 200)])],
+      "arm: 5 steps, 1 span\narm: no limit on the turns at plan\n",
+    ),
     ([retrying_arm(spans: [], max_turns: 1)], "arm: 5 steps\n"),
     ([process("arm", "sense", self_loop)], "arm: 5 steps\narm: no limit on the turns at retry\n"),
   )
@@ -102,6 +108,38 @@ test "max_turns may be on a step to another process's start" {
   steps = arm().steps + [step("plan", "grab", max_turns: 3), step("grab", "plan")]
   plan = plan_of([process("arm", "sense", steps), vision()])
   expect_listing(plan, "arm: 5 steps\nvision: 2 steps\n")
+}
+
+test "max_turns may be on a step away from the start that no cycle can take twice" {
+  steps = [step("sense", "plan"), step("plan", "move", max_turns: 1), step("move", "sense")]
+  expect_listing(plan_of([process("arm", "sense", steps)]), "arm: 3 steps\n")
+}
+
+test "check accepts the longest history" {
+  heart = process("heart", "beat", [step("beat", "beat", 0.5, 0.5)])
+  (history, processes, stdout): (Int, List<DraftProcess>, Str) = each(
+    (1_000_000, [arm(marks: ["pedal"]), vision()], "arm: 3 steps, 1 mark\nvision: 2 steps\n"),
+    (2_000_000, [heart], "heart: 1 step\n"),
+  )
+  expect_listing(Draft { history, processes }, stdout)
+}
+
+test "neither check nor run accepts a misspelled setting" {
+  file = Draft { max_backlog: 500, processes: [arm()] }.file_with_typo("max_backlog", "max_backlg")
+  expect_refusal_of_file(file, "line 1: max_backlg isn't allowed here. Did you mean max_backlog?")
+}
+
+test "neither check nor run accepts a repeated process or step, or a step that leads nowhere" {
+  misspelled = arm().steps + [step("plan", "mvoe")]
+  (processes, reason): (List<DraftProcess>, Str) = each(
+    ([arm(), arm()], "arm is listed twice"),
+    ([process("arm", "sense", misspelled)], "arm: no step leaves mvoe"),
+    (
+      [process("arm", "sense", misspelled + [step("sense", "plan", 5, 90)])],
+      "arm: the step from sense to plan is listed twice",
+    ),
+  )
+  expect_refusal(plan_of(processes), reason)
 }
 
 test "neither check nor run accepts a plan with a dead end" {
@@ -188,9 +226,4 @@ test "neither check nor run accepts too long a history, which is a plan's last m
     (1_000_001, [arm(), limited], no_effect("vision", "track", "grab", start: "grab")),
   )
   expect_refusal(Draft { history, processes }, reason)
-}
-
-test "check accepts the longest history" {
-  plan = Draft { history: 1_000_000, processes: [arm(marks: ["pedal"]), vision()] }
-  expect_listing(plan, "arm: 3 steps, 1 mark\nvision: 2 steps\n")
 }
