@@ -2,6 +2,7 @@
 // the shortest and longest time for each, and for spans of several.
 import json { Json }
 import time { Milliseconds }
+import ./path_search
 
 // The most that `history` times the number of processes may be.
 const max_total_history = 2_000_000
@@ -156,27 +157,12 @@ fn Process.mistake(self) -> Text? {
     if not successors.has(step.to) { return "no step leaves {step.to}" }
   }
 
-  way_back = @leading_to_start()
+  way_back = path_search.leading_to_start(self)
   if not way_back.has(@start) { return "no path leads from {@start} back to {@start}" }
 
   // A process that's stuck in a dead end would keep the permit forever.
   dead_end = try @steps.first_where(step => not way_back.has(step.from))
   "no path leads from {dead_end.from} back to {@start}"
-}
-
-// Returns the checkpoints from which one or more steps lead to the start.
-fn Process.leading_to_start(self) -> Set<Text> {
-  var predecessors = Map<Text, List<Text>>()
-  for step in @steps { predecessors.get_or_insert(step.to, []).push(step.from) }
-
-  var reached = Set<Text>(), pending: List<Text> = [@start]
-  while pending.pop() is some(checkpoint) {
-    for previous in predecessors.get(checkpoint) else continue {
-      if reached.add(previous) { pending.push(previous) }
-    }
-  }
-
-  reached
 }
 
 // The steps that leave each checkpoint.
@@ -202,7 +188,7 @@ fn Process.span_mistake(self) -> Text? {
     }
 
     if not listed.add((span.from, span.to)) { return "{subject} is listed twice" }
-    least = span.least_time(exits) else {
+    least = path_search.least_time(span, exits) else {
       avoiding = if span.unless.is_empty() {
         ""
       } else {
@@ -244,30 +230,4 @@ fn Process.turns_mistake(self) -> Text? {
   })
 
   "max_turns has no effect on the step from {idle.from} to {idle.to}, as {@start} is the start"
-}
-
-// Returns the least sum of the steps' shortest times, on a path of one step or more that closes the
-// span. This is Dijkstra's search.
-fn Span.least_time(self, exits: Exits) -> Duration? {
-  var arrivals = Heap<Arrival>(), reached_or_barred = Set<Text>.of(@unless)
-  leave(Arrival { checkpoint: @from, time: 0s }, exits, edit arrivals)
-  while arrivals.pop(Arrival.is_before) is some(arrival) {
-    if not reached_or_barred.add(arrival.checkpoint) { continue }
-    if arrival.checkpoint == @to { return arrival.time }
-    leave(arrival, exits, edit arrivals)
-  }
-
-  none
-}
-
-data Arrival { checkpoint: Text, time: Duration }
-
-fn Arrival.is_before(self, other: Arrival) -> Bool { @time < other.time }
-
-// Adds where each step from this checkpoint arrives, at the soonest.
-fn leave(from: Arrival, exits: Exits, edit arrivals: Heap<Arrival>) {
-  for step in exits.get(from.checkpoint) else panic("a step leaves every checkpoint") {
-    arrival = Arrival { checkpoint: step.to, time: from.time + step.shortest }
-    arrivals.push(arrival, Arrival.is_before)
-  }
 }
