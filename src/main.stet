@@ -10,6 +10,7 @@ import ./announcements { Unprinted }
 import ./control
 import ./loops
 import ./monitors
+import ./plan_files
 import ./plans { Plan }
 import ./recorder { Writer }
 import ./records
@@ -75,7 +76,7 @@ data CannotStart { reason: Text }
 
 fn read_plan(file: cli.File) -> Plan {
   source = io.read(file.path()) catch e { fail CannotStart { reason: "{e.unquoted()}" } }
-  plans.parse(source) catch e { fail CannotStart { reason: "{file}: {e.reason}" } }
+  plan_files.parse(source) catch e { fail CannotStart { reason: "{file}: {e.reason}" } }
 }
 
 fn check(file: cli.File) -> u8 {

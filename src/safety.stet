@@ -79,8 +79,8 @@ pub proof fn no_mark_leaves_a_trace(
     or after_hearing(monitor, process, mark, now).latch is :tripped(_)
 }
 
-// A checkpoint that's out of order is still a violation after a mark. `plans.parse` only accepts a
-// process that has its marks apart.
+// A checkpoint that's out of order is still a violation after a mark. `plan_files.parse` only
+// accepts a process that has its marks apart.
 pub proof fn no_mark_excuses_a_wrong_turn(
   monitor: Monitor,
   tracker: Tracker,

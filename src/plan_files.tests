@@ -1,4 +1,5 @@
 import ./drafts { Draft, DraftProcess, DraftSpan, DraftStep, plan_of, process, span, step }
+import ./plans { Span, Step }
 
 // The checkpoints of a drawn plan.
 type Spot = a | b | c | d | e
