@@ -19,7 +19,7 @@ data Recent { labels: Labels, checkpoints: Ring<Heard>, marks: Ring<Heard> }
 pub type History { share: Count, by_process: Map<Name, Recent>, added: Int = 0 }
 
 fn labels_of(process: Process) -> Labels {
-  checkpoints = process.steps.map(step => Label { process: process.name, checkpoint: step.from })
+  checkpoints = process.checkpoints().map(checkpoint => Label { process: process.name, checkpoint })
   marks =
     process.marks.map(mark => Label { process: process.name, checkpoint: mark, is_mark: true })
   Frozen.of(Map.of(checkpoints + marks, label => (label.checkpoint, Frozen.of(label))))

@@ -2,11 +2,11 @@
 import ./plans { Exits, Process, Span }
 
 // Returns the checkpoints from which one or more steps lead to the start.
-pub fn leading_to_start(process: Process) -> Set<Text> {
-  var predecessors = Map<Text, List<Text>>()
+pub fn leading_to_start(process: Process) -> Set<Str> {
+  var predecessors = Map<Str, List<Str>>()
   for step in process.steps { predecessors.get_or_insert(step.to, []).push(step.from) }
 
-  var reached = Set<Text>(), pending: List<Text> = [process.start]
+  var reached = Set<Str>(), pending: List<Str> = [process.start]
   while pending.pop() is some(checkpoint) {
     for previous in predecessors.get(checkpoint) else continue {
       if reached.add(previous) { pending.push(previous) }

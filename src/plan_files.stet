@@ -1,7 +1,7 @@
 // Reads a plan's file, or refuses it for its first mistake.
 import json
 import ./path_search
-import ./plans { Plan, Process, has_marks_apart }
+import ./plans { Exits, Plan, Process, has_marks_apart }
 
 // The most that `history` times the number of processes may be.
 const max_total_history = 2_000_000
@@ -64,23 +64,24 @@ pub fn parse(source: [u8]) -> Plan {
 fn first_mistake(process: Process) -> Text? {
   claim if result is none { has_marks_apart(process) and has_turns_off_start(process) }
 
-  step_mistake(process)
-    else span_mistake(process)
+  exits = process.exits()
+  step_mistake(process, exits)
+    else span_mistake(process, exits)
     else mark_mistake(process)
     else turns_mistake(process)
 }
 
 // Finds what makes the paths ambiguous, or impossible for a healthy process to keep to.
-fn step_mistake(process: Process) -> Text? {
-  var successors = Map<Text, Set<Text>>()
+fn step_mistake(process: Process, exits: Exits) -> Text? {
+  var listed = Set<(Str, Str)>()
   for step in process.steps {
-    if not successors.get_or_insert(step.from, Set()).add(step.to) {
+    if not listed.add((step.from, step.to)) {
       return "the step from {step.from} to {step.to} is listed twice"
     }
   }
 
   for step in process.steps {
-    if not successors.has(step.to) { return "no step leaves {step.to}" }
+    if not exits.has(step.to) { return "no step leaves {step.to}" }
   }
 
   way_back = path_search.leading_to_start(process)
@@ -95,10 +96,8 @@ fn step_mistake(process: Process) -> Text? {
 
 // Finds the first span that's ambiguous, or can never close in time. The steps have no mistake, so
 // one leaves every checkpoint.
-fn span_mistake(process: Process) -> Text? {
-  if process.spans.is_empty() { return none }
-  exits = process.exits()
-  var listed = Set<(Text, Text)>()
+fn span_mistake(process: Process, exits: Exits) -> Text? {
+  var listed = Set<(Str, Str)>()
   for span in process.spans {
     subject = "the span from {span.from} to {span.to}"
     names = [span.from, span.to] + span.unless
@@ -130,7 +129,7 @@ fn mark_mistake(process: Process) -> Text? {
   claim if result is none { has_marks_apart(process) }
 
   if process.marks.is_empty() { return none }
-  checkpoints = Set<Text>.of(process.steps.flat_map(step => [step.from, step.to]))
+  checkpoints = process.checkpoints()
   var listed = Set<Text>()
   for mark in process.marks {
     if checkpoints.has(mark) { return "the mark {mark} is also a checkpoint" }

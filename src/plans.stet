@@ -72,6 +72,28 @@ pub fn is_name(text: Str) -> Bool {
   not text.is_empty() and text.bytes.all(byte => byte is '!'..='~')
 }
 
+// Returns each name that a step has.
+pub fn Process.checkpoints(self) -> Set<Str> {
+  claim every step in @steps { result.has(step.from) and result.has(step.to) }
+
+  var checkpoints = Set<Str>()
+  for step in @steps {
+    checkpoints.add(step.from)
+    checkpoints.add(step.to)
+  }
+
+  checkpoints
+}
+
+// The steps that leave each checkpoint.
+pub type Exits = Map<Str, List<read Step>>
+
+pub fn Process.exits(self) -> Exits {
+  var exits = Exits()
+  for step in @steps { exits.get_or_insert(step.from, []).push(step) }
+  exits
+}
+
 pub spec fn is_mark(process: Process, name: Text) -> Bool {
   any mark in process.marks { mark == name }
 }
@@ -81,13 +103,4 @@ pub spec fn has_marks_apart(process: Process) -> Bool {
   every step in process.steps {
     not is_mark(process, step.from) and not is_mark(process, step.to)
   }
-}
-
-// The steps that leave each checkpoint.
-pub type Exits = Map<Text, List<Step>>
-
-pub fn Process.exits(self) -> Exits {
-  var exits = Exits()
-  for step in @steps { exits.get_or_insert(step.from, []).push(step) }
-  exits
 }

@@ -51,12 +51,12 @@ fn add_entry(edit text: Text, before: Milliseconds, label: Label) {
 // Returns an upper bound on the bytes that a plan's own checkpoints and marks take in a record.
 pub fn max_recent_bytes(plan: Plan) -> Int {
   plan.history * plan.processes.sum(process => {
-    max_entry_bytes(process.name, process.steps.map(step => step.from))
+    max_entry_bytes(process.name, process.checkpoints().keys())
       + max_entry_bytes(process.name, process.marks)
   })
 }
 
-fn max_entry_bytes(process: Name, names: [Name]) -> Int {
+fn max_entry_bytes(process: Name, names: [Str]) -> Int {
   longest = names.map(name => json.quote(name).size).max() else return 0
   max_entry_overhead + json.quote(process).size + longest
 }
