@@ -6,6 +6,7 @@ import net
 import streams
 import system
 import tasks
+import ./monitors { Refusal }
 
 // A command can wait in the socket for any length of time, so a reset says when its operator will
 // give up on it. Both ends are on one machine, and read the same clock.
@@ -24,7 +25,9 @@ const time_limit = 5s
 
 pub fn Command.new_reset() -> Command { :reset(Clock.now() + time_limit) }
 
-pub fn Answer.refusal(reason: Str) -> Answer { Answer { text: reason, is_refusal: true } }
+pub fn Answer.refusal(refusal: Refusal) -> Answer {
+  Answer { text: refusal.reason, is_refusal: true }
+}
 
 fn socket_path(folder: Path) -> Path { "{folder}/control" }
 

@@ -17,9 +17,13 @@ pub type Latch = never_reset | armed | tripped(Violation)
 // How far the record of a violation has got.
 pub type Saving = pending | failed(reason: Text) | saved(file_name: Text)
 
+// Every reason to refuse a reset. `Monitor.reset` and `Watch.reset_refusal` find them.
 pub table Refusal | reason: Str {
-  already_armed   | "there's no violation to reset"
+  expired         | "the reset took too long to arrive"
+  not_caught_up   | "checkpoints are arriving faster than they can be read"
   still_holding   | "the robot hasn't been stopped yet"
+  withdrawn       | "the reset was withdrawn"
+  already_armed   | "there's no violation to reset"
   not_saved       | "the violation's record hasn't been saved yet"
 }
 

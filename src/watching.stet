@@ -279,25 +279,33 @@ fn Watch.answer(edit self, request: Request, now: MonotonicTime, is_caught_up: B
 
   match request {
     :command(:status, _) => {}
-    :command(:reset(expires), _) if Clock.now() >= expires =>
-      return Answer.refusal("the reset took too long to arrive")
-    // Checkpoints from before the reset mustn't count toward a clean cycle.
-    :command(:reset(_), _) if not is_caught_up =>
-      return Answer.refusal("checkpoints are arriving faster than they can be read")
-    // The monitor's signal turns to `stop` a moment before the robot is told.
-    :command(:reset(_), _) if @monitor.latch is not :armed and @line.last_sent != :stop =>
-      return Answer.refusal(Refusal.still_holding.reason)
-    // This comes last, so that nothing is done between the look and the reset.
-    :command(:reset(_), caller) if Net.peek(caller) is not :quiet =>
-      return Answer.refusal("the reset was withdrawn")
-    :command(:reset(_), _) => {
-      @monitor.reset(now) catch refusal { return Answer.refusal(refusal.reason) }
+    :command(:reset(expires), caller) => {
+      if @reset_refusal(expires, caller, is_caught_up) is some(refusal) {
+        return Answer.refusal(refusal)
+      }
+
+      @monitor.reset(now) catch refusal { return Answer.refusal(refusal) }
       @record = none
     }
     :note_saving(outcome) => @monitor.note_saving(outcome)
   }
 
   Answer { text: @monitor.status(now) }
+}
+
+// Returns any reason to refuse a reset that the monitor can't see for itself.
+fn Watch.reset_refusal(self, expires: Moment, caller: Caller, is_caught_up: Bool) -> Refusal? {
+  if Clock.now() >= expires { return :expired }
+
+  // Checkpoints from before the reset mustn't count toward a clean cycle.
+  if not is_caught_up { return :not_caught_up }
+
+  // The monitor's signal turns to `stop` a moment before the robot is told.
+  if @monitor.latch is not :armed and @line.last_sent != :stop { return :still_holding }
+
+  // This comes last, so that nothing is done between the look and the reset.
+  if Net.peek(caller) is not :quiet { return :withdrawn }
+  none
 }
 
 // Hands a new violation over to be saved.
