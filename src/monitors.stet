@@ -129,12 +129,17 @@ pub fn Monitor.catch_up(edit self, time: MonotonicTime) {
   @caught_up = time
 }
 
-// Trips the latch if the watchdog has been held up. That comes before every other check, since it
-// may be why they fail.
-fn Monitor.check_lag(edit self, now: MonotonicTime) {
-  if @latch is :armed and @is_held_up(now) {
-    lag = Lag { took: now - @caught_up, longest: @max_lag }
-    @latch = :tripped(Violation { cause: :held_up(lag), at: now })
+fn Monitor.hold_up(self, now: MonotonicTime) -> Cause? {
+  if @is_held_up(now) { :held_up(Lag { took: now - @caught_up, longest: @max_lag }) } else { none }
+}
+
+// Every violation is latched here, and only the first since the reset. A hold-up takes the blame
+// from any other cause, since it may be why that rule was broken.
+fn Monitor.trip(edit self, take cause: Cause, now: MonotonicTime) {
+  proved require cause is not :held_up(_) or @is_held_up(now)
+
+  if @latch is :armed {
+    @latch = :tripped(Violation { cause: @hold_up(now) else cause, at: now })
   }
 }
 
@@ -179,9 +184,8 @@ pub fn Monitor.check_deadlines(edit self, now: MonotonicTime) {
     }
   }
 
-  @check_lag(now)
-  if @latch is :armed and @missed_deadline(now) is some(cause) {
-    @latch = :tripped(Violation { cause, at: now })
+  if @latch is :armed and (@hold_up(now) else @missed_deadline(now)) is some(cause) {
+    @trip(cause, now)
   }
 }
 
@@ -248,9 +252,7 @@ pub fn Monitor.hear(edit self, message: Message, now: MonotonicTime) {
 
   // A deadline that has already passed is the earlier cause.
   @check_deadlines(now)
-  if @latch is :armed and follow(edit @trackers, message, now) is some(cause) {
-    @latch = :tripped(Violation { cause, at: now })
-  }
+  if @latch is :armed and follow(edit @trackers, message, now) is some(cause) { @trip(cause, now) }
 }
 
 spec fn is_legal(all: [Tracker], message: Message, now: MonotonicTime) -> Bool {
@@ -280,20 +282,14 @@ pub fn Monitor.fall_behind(edit self, checkpoints: Int, now: MonotonicTime) {
   claim @latch is not :armed
   claim if old @latch is :armed { @latch is :tripped(violation) and violation.at == now }
 
-  @check_lag(now)
-  if @latch is :armed {
-    @latch = :tripped(Violation { cause: :fell_behind(Backlog { checkpoints }), at: now })
-  }
+  @trip(:fell_behind(Backlog { checkpoints }), now)
 }
 
 // Trips the latch because checkpoints were lost, and any of them could have been illegal.
 pub fn Monitor.lose(edit self, checkpoints: Int, now: MonotonicTime) {
   claim if old @latch is :armed { @latch is :tripped(violation) and violation.at == now }
 
-  @check_lag(now)
-  if @latch is :armed {
-    @latch = :tripped(Violation { cause: :lost_checkpoints(Loss { checkpoints }), at: now })
-  }
+  @trip(:lost_checkpoints(Loss { checkpoints }), now)
 }
 
 pub fn Monitor.note_saving(edit self, outcome: Saving) {
