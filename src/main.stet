@@ -13,9 +13,9 @@ import ./monitors
 import ./plan_files
 import ./plans { Plan }
 import ./recorder { Writer }
-import ./records
 import ./robot
 import ./service
+import ./shutdown
 import ./threads
 import ./watching
 
@@ -42,10 +42,6 @@ claim never uses monitors.Monitor.new except [watching.Watch.new]
 claim never uses robot.Line.pulse except [watching.Watch.run]
 claim never uses recorder.Writer except [recorder.serve, recorder.save]
 claim never uses Datagrams.get_option except [open_endpoints, watching.Watch.check_losses]
-
-// A shutdown leaves time to print a record that it couldn't save, even to a terminal.
-const min_print_time = 5s
-const printed_bytes_per_ms = 5000
 
 // Watches robot software for checkpoints that come too early, too late or out of order, and
 // withholds permission to move.
@@ -131,12 +127,6 @@ fn open_endpoints(options: Run) -> service.Endpoints {
   service.Endpoints { checkpoints, robot: to_robot, operators }
 }
 
-// Returns how long a shutdown may take.
-fn grace(plan: Plan) -> Duration {
-  print_time = Duration.from_ms(records.max_recent_bytes(plan) / printed_bytes_per_ms)
-  service.last_save_time + max(print_time, min_print_time)
-}
-
 fn run(plan: Plan, options: Run) -> u8 {
   folder = options.folder.path()
   _lock = claim_folder(folder)
@@ -186,7 +176,8 @@ fn main() -> u8 {
       :check(plan) => check(plan)
       :run(file, run_options) => {
         plan = read_plan(file)
-        sockets.until_signal([:int, :term, :hup], grace(plan), () => run(plan, run_options)).0
+        grace = shutdown.time_limit(plan)
+        sockets.until_signal([:int, :term, :hup], grace, () => run(plan, run_options)).0
       }
       :status(operator) => operate(operator, :status)
       :reset(operator) => operate(operator, control.Command.new_reset())

@@ -9,10 +9,8 @@ import ./histories
 import ./plans { Plan }
 import ./recorder
 import ./records { Record }
+import ./shutdown
 import ./watching { Inbox, Unsaved, Watch }
-
-// How long a shutdown waits for a record that hasn't been saved.
-pub const last_save_time = 3s
 
 pub data Endpoints { checkpoints: net.Socket, robot: net.Socket, operators: net.Conn }
 
@@ -70,7 +68,7 @@ fn save_records() {
 }
 
 fn save_last(record: Record) {
-  if tasks.uncanceled(last_save_time, () => recorder.save(record)) is :failed(reason) {
+  if tasks.uncanceled(shutdown.save_time, () => recorder.save(record)) is :failed(reason) {
     fail Failure.record_lost(record, reason)
   }
 }
