@@ -13,6 +13,10 @@ const no_answer = Saving.failed("the disk didn't answer in time")
 // The way to the thread that writes the records.
 pub locked port Writer = mailbox.Mailbox<Record, Saving>
 
+data Write { record: Record, outcome: Saving }
+
+fn Write.has_saved(self, record: Record) -> Bool { @outcome is :saved(_) and @record == record }
+
 // Writes each record that `save` is given, until it's canceled. A write has no limit on its time,
 // and goes on if its caller leaves, so a shutdown doesn't have to begin a large record again.
 pub fn serve(folder: Path) {
@@ -23,22 +27,26 @@ pub fn serve(folder: Path) {
       and written == record
   }
 
-  // A long history is slow to free, which would hold the watch up at the reset. So this thread
-  // keeps each record until the next, and frees it then.
-  var latest: (Record, Saving)? = none
+  // The last write is kept for two reasons:
+  // - A saved record isn't written again, though a shutdown that missed the answer asks for it.
+  // - A long history is slow to free, which would hold the watch up at the reset. While it's kept
+  //   here, it's this thread that frees it, at the next record.
+  var last_write: Write? = none
   while mailbox.receive(Writer) is some((ticket, record)) {
-    invariant if latest is some((kept, outcome)) {
-      last write(written, folder) returned outcome and written == kept
+    invariant if last_write is some(kept) {
+      last write(written, folder) returned outcome
+        and written == kept.record
+        and outcome == kept.outcome
     }
 
-    outcome: Saving = if latest is some((kept, :saved(name))) and kept == record {
-      :saved(name)
+    outcome = if last_write is some(kept) and kept.has_saved(record) {
+      kept.outcome
     } else {
       write(record, folder)
     }
 
     Writer.reply(ticket, outcome)
-    latest = (record, outcome)
+    last_write = Write { record, outcome }
   }
 
   Writer.close()
