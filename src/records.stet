@@ -1,6 +1,6 @@
 // The saved record of a violation: the broken rule, and the checkpoints that led up to it.
 import io
-import json { Json }
+import json
 import time { Milliseconds }
 import ./causes { Cause }
 import ./histories { History, Label }
@@ -13,11 +13,6 @@ const max_entry_overhead = 100
 // The history may be very long, so it's shared, and only put in order when the record is written.
 pub data Record { time: Moment, cause: Cause, at: MonotonicTime, history: Frozen<History> }
 
-// What a record's file has before `recent`.
-data Heading { time: Moment, summary: Text, cause: Cause }
-
-Heading is Json
-
 // `time` is the date of the violation.
 pub fn Record.new(violation: Violation, take history: History, time: Moment) -> Record {
   Record { time, cause: violation.cause, at: violation.at, history: Frozen.of(history) }
@@ -25,8 +20,12 @@ pub fn Record.new(violation: Violation, take history: History, time: Moment) -> 
 
 // `recent` may have millions of entries, so they're written straight in their final layout.
 pub fn Record.text(self) -> Text {
-  heading = Heading { time: @time, summary: @cause.describe(), cause: @cause }
-  var text = "{json.pretty(json.encode(heading)).trim_suffix("\n\}")},\n  \"recent\": ["
+  var text = "\{"
+  add_field(edit text, "time", json.encode(@time))
+  add_field(edit text, "summary", json.encode(@cause.describe()))
+  add_field(edit text, "cause", json.encode(@cause))
+
+  text.add("\n  \"recent\": [")
   timeline = @history.value.timeline()
   for i, heard in timeline {
     add_entry(edit text, @at - heard.at, heard.label.value)
@@ -35,6 +34,12 @@ pub fn Record.text(self) -> Text {
 
   text.add("]\n\}\n")
   text
+}
+
+// Adds one of the fields that come before `recent`, indented to its place in the record.
+fn add_field(edit text: Text, name: Str, encoded: Str) {
+  value = json.pretty(encoded).replace("\n", "\n  ")
+  text.add("\n  \"{name}\": {value},")
 }
 
 // `before` is the time from this checkpoint to the violation.

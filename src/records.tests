@@ -28,7 +28,7 @@ test "a record has the broken rule and the recent checkpoints" {
 data Contents { time: Moment, summary: Text, cause: Cause, recent: List<Entry> }
 data Entry { ms_before: Milliseconds, process: Text, checkpoint: Text }
 
-Contents is Json
+Contents is json.Json
 
 type Gap = Duration where 0s <= it <= 1000h
 
