@@ -6,10 +6,10 @@ import ./plans { Span, Step }
 pub type Cause =
   | too_early(MistimedStep)
   | too_late(MistimedStep)
-  | out_of_order(WrongTurn)
+  | out_of_order(WrongOrder)
   | overdue(Silence)
-  | unknown_checkpoint(UnknownCheckpoint)
-  | unknown_process(UnknownCheckpoint)
+  | unknown_checkpoint(UnknownName)
+  | unknown_process(UnknownName)
   | unreadable_message(UnreadableMessage)
   | fell_behind(Backlog)
   | lost_checkpoints(Loss)
@@ -20,9 +20,9 @@ pub type Cause =
   | span_overdue(LongSpan)
 
 pub data MistimedStep { process: Text, step: Step, took: Milliseconds }
-pub data WrongTurn { process: Text, from: Text, to: Text, expected: List<Text> }
+pub data WrongOrder { process: Text, from: Text, to: Text, expected: List<Text> }
 pub data Silence { process: Text, from: Text, longest: Milliseconds, expected: List<Text> }
-pub data UnknownCheckpoint { process: Text, checkpoint: Text }
+pub data UnknownName { process: Text, checkpoint: Text }
 pub data UnreadableMessage { excerpt: Text }
 pub data Backlog { checkpoints: Int }
 pub data Loss { checkpoints: Int }

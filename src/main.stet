@@ -134,13 +134,13 @@ fn run(plan: Plan, options: Run) -> u8 {
     threads.run_with_helpers(
       () => recorder.serve(folder),
       () => announcements.print_all(),
-      () => watch(plan, options),
+      () => run_service(plan, options),
     )
   }
 }
 
 // This reports its own failures, since a helper that's stuck on a disk may never let `run` return.
-fn watch(plan: Plan, options: Run) -> u8 {
+fn run_service(plan: Plan, options: Run) -> u8 {
   endpoints = open_endpoints(options) catch e { return report(2, e.reason) }
   service.run(plan, endpoints) catch service.Failure(failure) {
     return match failure {

@@ -1,6 +1,6 @@
 // Judges all the processes together, and decides what the robot is told. It has no clock of its
 // own, so each call is given the time.
-import ./causes { Backlog, Cause, Lag, LongStandby, Loss, UnknownCheckpoint, UnreadableMessage }
+import ./causes { Backlog, Cause, Lag, LongStandby, Loss, UnknownName, UnreadableMessage }
 import ./messages { Message }
 import ./plans { Plan, PositiveTime, is_mark }
 import ./trackers { Tracker, Visit, may_extend }
@@ -270,7 +270,7 @@ fn follow(edit all: List<Tracker>, message: Message, now: MonotonicTime) -> Caus
     :unreadable(excerpt) => :unreadable_message(UnreadableMessage { excerpt })
     :checkpoint(process, checkpoint) => {
       index = all.find_where(tracker => tracker.process.name == process)
-        else return :unknown_process(UnknownCheckpoint { process, checkpoint })
+        else return :unknown_process(UnknownName { process, checkpoint })
       if all[index].process.marks.any(mark => mark == checkpoint) { return none }
       all[index].advance(Visit { checkpoint, at: now })
     }

@@ -81,7 +81,7 @@ pub proof fn no_mark_leaves_a_trace(
 
 // A checkpoint that's out of order is still a violation after a mark. `plan_files.parse` only
 // accepts a process that has its marks apart.
-pub proof fn no_mark_excuses_a_wrong_turn(
+pub proof fn no_mark_excuses_a_wrong_order(
   monitor: Monitor,
   tracker: Tracker,
   mark: Text,

@@ -2,7 +2,7 @@
 // 1. `Watch.finish` tells the robot to stop at once, and returns any record that isn't saved yet.
 // 2. `service.save_last` waits up to `save_time` for that record. That covers any write that's
 //    under way, and one more.
-// 3. If it still isn't saved, `main.watch` prints it. `print_time` is allowed for that.
+// 3. If it still isn't saved, `main.run_service` prints it. `print_time` is allowed for that.
 // 4. `threads.run_with_helpers` cancels the other threads. A hung disk may not let them go, so the
 //    signal itself ends the run once `time_limit` has passed.
 import ./plans { Plan }

@@ -51,11 +51,11 @@ pub spec fn Spans.is_timing_of(self, process: Process, path: [Visit]) -> Bool {
 }
 
 spec fn is_earliest(deadline: MonotonicTime, stopwatches: [Stopwatch]) -> Bool {
-  (every watch in stopwatches {
-    if watch.opened is some(opened) { deadline <= opened + watch.span.longest }
+  (every stopwatch in stopwatches {
+    if stopwatch.opened is some(opened) { deadline <= opened + stopwatch.span.longest }
   })
-    and (deadline == MonotonicTime.distant_future() or any watch in stopwatches {
-      watch.opened is some(opened) and deadline == opened + watch.span.longest
+    and (deadline == MonotonicTime.distant_future() or any stopwatch in stopwatches {
+      stopwatch.opened is some(opened) and deadline == opened + stopwatch.span.longest
     })
 }
 
@@ -67,10 +67,10 @@ pub fn Spans.new(process: Process) -> Spans {
 
 // Returns the first span that the visit would close too early, and the time that it took.
 pub fn Spans.closed_early_by(self, visit: Visit) -> (Span, Duration)? {
-  for watch in @stopwatches {
-    took = visit.at - (watch.opened else continue)
-    if visit.checkpoint == watch.span.to and took < watch.span.shortest {
-      return (watch.span, took)
+  for stopwatch in @stopwatches {
+    took = visit.at - (stopwatch.opened else continue)
+    if visit.checkpoint == stopwatch.span.to and took < stopwatch.span.shortest {
+      return (stopwatch.span, took)
     }
   }
 
@@ -87,7 +87,7 @@ pub fn Spans.pass(
   proved require @is_timing_of(process, path)
   claim @is_timing_of(process, path + [visit])
 
-  for edit watch in @stopwatches { watch.pass(visit) }
+  for edit stopwatch in @stopwatches { stopwatch.pass(visit) }
 
   // The stopwatches now agree with the longer path, and only the deadline is left to mend.
   prove every i in 0..@stopwatches.size {
@@ -96,14 +96,14 @@ pub fn Spans.pass(
   }
 
   @deadline = MonotonicTime.distant_future()
-  for watch in @stopwatches {
-    if watch.deadline() is some(deadline) { @deadline = min(@deadline, deadline) }
+  for stopwatch in @stopwatches {
+    if stopwatch.deadline() is some(deadline) { @deadline = min(@deadline, deadline) }
   }
 }
 
 // Returns the open span with the earliest deadline. In a tie, that's the first written.
 pub fn Spans.first_due(self) -> Span? {
-  @stopwatches.first_where(watch => watch.deadline() == @deadline)?.span
+  @stopwatches.first_where(stopwatch => stopwatch.deadline() == @deadline)?.span
 }
 
 fn Stopwatch.pass(edit self, visit: Visit) {

@@ -6,13 +6,13 @@ import tasks
 // How long the helpers get to finish after the work has.
 const wind_down_time = 100ms
 
-locked port Work = Progress { has_ended, end }
-type Progress { is_over: Bool = false }
+locked port Work = Completion { has_ended, end }
+type Completion { is_over: Bool = false }
 const work_ended = tasks.Notify.new()
 
-fn Progress.has_ended(self) -> Bool { @is_over }
+fn Completion.has_ended(self) -> Bool { @is_over }
 
-fn Progress.end(edit self) {
+fn Completion.end(edit self) {
   @is_over = true
   work_ended.wake_all()
 }
@@ -24,7 +24,7 @@ pub fn run_with_helpers<R: Owned>(
   second: concurrent fn(),
   work: concurrent fn() -> R,
 ) -> R {
-  with Work = Progress {} {
+  with Work = Completion {} {
     (_, outcome) = tasks.all(
       () => tasks.uncanceled(forever, () => {
         cores.each(3, core => match core {

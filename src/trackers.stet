@@ -1,6 +1,6 @@
 // Follows one process along its legal paths.
 import ./causes {
-  Cause, ExtraTurn, LongSpan, MistimedStep, ShortSpan, Silence, UnknownCheckpoint, WrongTurn,
+  Cause, ExtraTurn, LongSpan, MistimedStep, ShortSpan, Silence, UnknownName, WrongOrder,
 }
 import ./plans { Process }
 import ./spans { Spans, closes_none_early, has_overdue_span }
@@ -9,16 +9,16 @@ import ./turns { Turns, has_turn_left }
 pub data Visit { checkpoint: Text, at: MonotonicTime }
 
 // A cycle begins at one visit to the start, and is complete at the next.
-pub table Progress | starts: Int {
-  before_start     | 0
-  in_first_cycle   | 1
-  cycled           | 2
+pub table CycleProgress | starts: Int {
+  before_start          | 0
+  in_first_cycle        | 1
+  cycled                | 2
 }
 
 pub type Tracker {
   pub readonly process: Process,
   pub readonly last: Visit? = none,
-  pub readonly progress: Progress = :before_start,
+  pub readonly progress: CycleProgress = :before_start,
   // The longest time of any step from `last`. It's kept because deadlines are checked so often.
   longest_wait: Duration = 0s,
   turns: Turns,
@@ -83,8 +83,8 @@ pub fn Tracker.advance(edit self, visit: Visit) -> Cause? {
   // A checkpoint off the legal path never extends a deadline, or counts toward a cycle.
   claim if result is not none { self == old self and @deadline() == (old self).deadline() }
 
-  if @broken_rule(visit) is some(cause) { return cause }
-  if @broken_limit(visit) is some(cause) { return cause }
+  if @step_fault(visit) is some(cause) { return cause }
+  if @turn_or_span_fault(visit) is some(cause) { return cause }
   @turns.count(@last, visit, proof_only(@process), @path)
   @spans.pass(visit, proof_only(@process), @path)
   if visit.checkpoint == @process.start {
@@ -130,7 +130,8 @@ pub fn Tracker.overdue_cause(self) -> Cause {
   :overdue(Silence { process: @process.name, from, longest: @longest_wait, expected })
 }
 
-fn Tracker.broken_rule(self, visit: Visit) -> Cause? {
+// Returns what's wrong with the step to this visit by itself, which is its order or its time.
+fn Tracker.step_fault(self, visit: Visit) -> Cause? {
   claim (result is none) == may_follow(@process, @last, visit)
   claim result is none
     | some(:unknown_checkpoint(_) | :out_of_order(_) | :too_early(_) | :too_late(_))
@@ -139,7 +140,7 @@ fn Tracker.broken_rule(self, visit: Visit) -> Cause? {
   to = visit.checkpoint
   last = @last else {
     if @process.steps.any(step => step.from == to) { return none }
-    return :unknown_checkpoint(UnknownCheckpoint { process, checkpoint: to })
+    return :unknown_checkpoint(UnknownName { process, checkpoint: to })
   }
 
   from = last.checkpoint
@@ -152,11 +153,11 @@ fn Tracker.broken_rule(self, visit: Visit) -> Cause? {
     cause = if took < step.shortest { :too_early(mistimed) } else { :too_late(mistimed) }
   }
 
-  cause else :out_of_order(WrongTurn { process, from, to, expected: successors(@process, from) })
+  cause else :out_of_order(WrongOrder { process, from, to, expected: successors(@process, from) })
 }
 
-// Returns the limit on turns, or else on a span, that a legal step breaks.
-fn Tracker.broken_limit(self, visit: Visit) -> Cause? {
+// Returns the limit across several steps that a legal one breaks: on turns, or else on a span.
+fn Tracker.turn_or_span_fault(self, visit: Visit) -> Cause? {
   claim (result is none)
     == (has_turn_left(@process, @path, visit) and closes_none_early(@process, @path, visit))
   claim result is none | some(:too_many_turns(_) | :span_too_early(_))

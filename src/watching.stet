@@ -195,7 +195,7 @@ pub fn Watch.run(edit self) {
     last Inbox.try_receive returned some((_, asked)) and asked == request
   }
 
-  // The line gets a turn after every batch of checkpoints, and before every wait.
+  // The line gets to pulse after every batch of checkpoints, and before every wait.
   claim before Watch.hear_backlog {
     after Watch.hear_backlog returned _ { robot.Line.pulse called }
   }
