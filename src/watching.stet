@@ -459,6 +459,9 @@ fn Watch.hear_datagram(edit self) {
       and last Clock.monotonic returned now
   }
 
+  // Any violation that it leads to stays latched.
+  claim @monitor.latch is not :armed or is_reset_since_finding()
+
   // One that waited through a hold-up isn't kept.
   claim before History.add(_, _, at) { at - old @monitor.caught_up <= old @monitor.max_lag }
 
