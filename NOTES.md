@@ -58,8 +58,8 @@
 - A checkpoint in `unless` that comes after the span's deadline is too late to drop it.
 - A mark is no sign of life. It starts no deadline, and one that comes after a deadline finds it missed.
 - A name that's only another process's mark is kept in the history as a checkpoint.
-- A message that names no known process is a violation, so stray traffic on the port stops the robot.
-- A leftover copy of a process can keep the permit going after the real one has died.
+- The watchdog can't tell who sent a message. So stray traffic on the port stops the robot, and a
+  leftover copy of a process can keep the permit going after the real one has died.
 - A checkpoint that's lost on the way to the watchdog usually shows as a violation if it was legal.
 
 ### Which rule gets the blame
@@ -70,8 +70,6 @@
   then `max_standby_ms`.
 - A checkpoint is blamed on its path and its step's times first, then on its turns, and then on the
   first span written.
-- At a branch, the slowest step sets the deadline. Missing it is `overdue`, and a checkpoint that
-  meets it but exceeds its own step's limit is `too_late`.
 - A dropped checkpoint or mark is `lost_checkpoints`. It's noticed after those that were waiting have
   been judged, so one of them may get the blame, even if it's only out of order because of the gap.
 
@@ -95,11 +93,8 @@
 - A reset is refused while checkpoints are arriving faster than they can be read.
 
 ### Records
-- The cause of `too_many_turns` has `process` and `step`. That of `span_too_early` has `process`,
-  `span` and `took_ms`, and that of `span_overdue` has `process`, `span` and `last`, the last legal
-  checkpoint.
 - A recorded span always has `unless`, even if it's empty. A cause's `from` or `last` is never a mark.
-  `no_clean_cycle` names the processes that lack one in the plan's order.
+  `no_clean_cycle` lists its processes in the plan's order.
 - In `recent`, entries with the same time are in the plan's order of processes, and a process's own
   checkpoints and marks are in the order that they came.
 - A record that can't be saved is tried again each second, and the status says why it failed.
