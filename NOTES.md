@@ -69,7 +69,7 @@
   In a tie, the steps' deadlines of all processes come first, then spans in the plan's order, and
   then `max_standby_ms`.
 - A checkpoint is blamed on its path and its step's times first, then on its turns, and then on the
-  first span written.
+  first span written. One that breaks any rule closes, drops and opens nothing, and completes no cycle.
 - A dropped checkpoint or mark is `lost_checkpoints`. It's noticed after those that were waiting have
   been judged, so one of them may get the blame, even if it's only out of order because of the gap.
 
@@ -97,7 +97,8 @@
   `no_clean_cycle` lists its processes in the plan's order.
 - In `recent`, entries with the same time are in the plan's order of processes, and a process's own
   checkpoints and marks are in the order that they came.
-- A record that can't be saved is tried again each second, and the status says why it failed.
+- A record only counts as saved once it's written and synced. One that can't be is tried again each
+  second, and the status says why it failed.
 
 ### Starting and shutting down
 - `run` refuses to start on a system that doesn't count a socket's drops. Linux counts them.
